@@ -1,0 +1,23 @@
+# Notes
+
+## Open questions
+1. **May a rent be negative?** The spec doesn't say. Sometimes every envy-free split pays someone to
+   take a room, and sometimes only the one that's best for the worst-off member does. Both are
+   allowed, since a floor of zero would break a rule that the spec does give. The report points it out.
+2. **Must a member's figures add up to the rent?** The spec doesn't ask for it, so they're taken as
+   given. "Worst-off" is the member whose room's worth, less its rent, is lowest. Someone who states
+   low figures for every room therefore looks worse off, and is helped as far as envy allows. A group
+   that minds can agree that everyone's figures add up to the rent.
+3. **What are the rents when the limits can't be met?** The spec only asks that the report say so.
+   The rents stay envy-free, and the largest amount by which anyone is over their limit is as small as
+   it can be. That may put someone over a limit that could have been met on its own.
+
+## Rules that must always hold
+1. Each of us gets one room, and no other assignment has a higher total value.
+2. Our rents add up to the suite's rent, to the cent.
+3. By my own figures, no other room at its rent beats mine by more than a cent.
+4. No envy-free rents within our limits would leave the worst-off of us better off, rounding aside.
+5. I'm only asked for more than my limit if no envy-free rents meet all the limits, and then the
+   report says so.
+6. My explanation uses only my own figures and the shared report, and that report shows nobody's
+   figures.
