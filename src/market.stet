@@ -1,0 +1,44 @@
+// The terms in which a fair split is defined. Amounts are in cents, and rooms are numbered.
+//
+// An assignment is a list of members, called `tenants`, in which the member at index r has room r.
+// So the other possible assignments are that list's permutations.
+
+// A trillion in the suite's currency. This leaves room in an Int for the solver's sums.
+pub const max_cents = 100_000_000_000_000
+
+pub type Cents = Int where 0 <= it <= max_cents
+
+pub data Member {
+  name: Text,
+  values: List<Cents>,  // What each room is worth to them.
+}
+
+// What a member has left of a room's worth after paying its rent.
+pub fn Member.gain(self, room: Int, rents: [Int]) -> Int { @values[room] - rents[room] }
+
+// Whether a member likes this room at its rent at least as well as any other.
+pub fn Member.is_content_in(self, room: Int, rents: [Int]) -> Bool {
+  claim result == is_favorite(self, room, rents)
+
+  every other in 0..rents.size { @gain(other, rents) <= @gain(room, rents) }
+}
+
+// There are as many members as rooms, and each has put a value on every room.
+pub fn is_square(members: [Member]) -> Bool {
+  members.all(member => member.values.size == members.size)
+}
+
+pub spec fn surplus(member: Member, room: Int, rents: [Int]) -> Int {
+  (member.values.get(room) else 0) - (rents.get(room) else 0)
+}
+
+pub spec fn is_favorite(member: Member, room: Int, rents: [Int]) -> Bool {
+  every other in 0..rents.size {
+    surplus(member, other, rents) <= surplus(member, room, rents)
+  }
+}
+
+// Nobody prefers another room at its rent, by any amount.
+pub spec fn is_envy_free(tenants: [Member], rents: [Int]) -> Bool {
+  rents.size == tenants.size and every room, tenant in tenants { is_favorite(tenant, room, rents) }
+}
