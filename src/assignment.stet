@@ -3,7 +3,8 @@
 // This is the Hungarian method, run as an auction. graph.min_cost_assignment isn't used because its
 // costs stop at 32 bits, which is less than a month's rent in some currencies.
 
-import ./market { Member, is_envy_free, is_square }
+import ./market { Member, is_envy_free, is_square, total_value }
+import ./welfare
 
 // An assignment, with prices at which nobody envies anybody. The prices don't add up to anything in
 // particular. They are the evidence that no assignment has a higher total value.
@@ -13,6 +14,9 @@ pub fn most_valuable(members: [Member]) -> Assignment {
   require is_square(members)
   claim is_permutation(result.tenants, members)
   claim is_envy_free(result.tenants, result.prices)
+  claim every rival: List<Member> {
+    if is_permutation(rival, members) { total_value(rival) <= total_value(result.tenants) }
+  }
 
   var tenants = copy members, prices = List.filled(members.size, 0)
   for newest in 1..members.size {
@@ -23,6 +27,12 @@ pub fn most_valuable(members: [Member]) -> Assignment {
   }
 
   if not is_everyone_content(tenants, prices) { panic("the auction left a member envious") }
+  prove every rival: List<Member> {
+    if is_permutation(rival, members) { total_value(rival) <= total_value(tenants) }
+  } by {
+    welfare.envy_free_is_most_valuable(tenants, prices, rival)
+  }
+
   Assignment { tenants, prices }
 }
 

@@ -42,3 +42,7 @@ pub spec fn is_favorite(member: Member, room: Int, rents: [Int]) -> Bool {
 pub spec fn is_envy_free(tenants: [Member], rents: [Int]) -> Bool {
   rents.size == tenants.size and every room, tenant in tenants { is_favorite(tenant, room, rents) }
 }
+
+pub spec fn total_value(tenants: [Member]) -> Int {
+  range_list(0, tenants.size).sum(room => tenants[room].values.get(room) else 0)
+}

@@ -1,0 +1,42 @@
+// Facts about envy-free rents that the solver's claims rest on. Nothing here runs.
+
+import ./market { Member, is_envy_free, is_favorite, surplus, total_value }
+
+// The most that a member can gain from one of the first `count` rooms.
+pub spec fn best_among(member: Member, rents: [Int], count: Int) -> Int {
+  decreases count
+  claim every room in 0..count { surplus(member, room, rents) <= result }
+  claim count <= 0 or any room in 0..count { surplus(member, room, rents) == result }
+
+  last = surplus(member, count - 1, rents)
+  if count <= 1 { last } else { max(last, best_among(member, rents, count - 1)) }
+}
+
+pub spec fn best_surplus(member: Member, rents: [Int]) -> Int {
+  best_among(member, rents, rents.size)
+}
+
+// If any rents make an assignment envy-free, then no assignment has a higher total value.
+pub proof fn envy_free_is_most_valuable(tenants: [Member], rents: [Int], rival: [Member]) {
+  require is_envy_free(tenants, rents), is_permutation(rival, tenants)
+  claim total_value(rival) <= total_value(tenants)
+
+  permutation_size(rival, tenants)
+  permutation_sum(rival, tenants, member => best_surplus(member, rents))
+  value_in_first(tenants, rents, rival, tenants.size)
+}
+
+proof fn value_in_first(tenants: [Member], rents: [Int], rival: [Member], count: Int) {
+  require is_envy_free(tenants, rents), 0 <= count <= tenants.size, rival.size == tenants.size
+  decreases count
+  claim range_list(0, count).sum(room => rival[room].values.get(room) else 0)
+      - rival[..count].sum(member => best_surplus(member, rents))
+    <= range_list(0, count).sum(room => tenants[room].values.get(room) else 0)
+      - tenants[..count].sum(member => best_surplus(member, rents))
+
+  if count > 0 {
+    value_in_first(tenants, rents, rival, count - 1)
+    prove best_surplus(tenants[count - 1], rents) == surplus(tenants[count - 1], count - 1, rents)
+    prove best_surplus(rival[count - 1], rents) >= surplus(rival[count - 1], count - 1, rents)
+  }
+}
