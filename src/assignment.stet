@@ -8,12 +8,12 @@ import ./welfare
 
 // An assignment, with prices at which nobody envies anybody. The prices don't add up to anything in
 // particular. They are the evidence that no assignment has a higher total value.
-pub data Assignment { tenants: List<Member>, prices: List<Int> }
+pub type Assignment { pub readonly tenants: List<Member>, pub readonly prices: List<Int> }
+  claim is_envy_free(@tenants, @prices)
 
 pub fn most_valuable(members: [Member]) -> Assignment {
   require is_square(members)
   claim is_permutation(result.tenants, members)
-  claim is_envy_free(result.tenants, result.prices)
   claim every rival: List<Member> {
     if is_permutation(rival, members) { total_value(rival) <= total_value(result.tenants) }
   }
@@ -41,7 +41,7 @@ pub fn most_valuable(members: [Member]) -> Assignment {
 // too, and they get cheaper together, until the new member would take one. Returns where each would
 // move.
 fn auction(tenants: [Member], edit prices: List<Int>, newest: Int) -> List<Int> {
-  best_gains = List.filled_by(newest + 1, room => best_gain(tenants[room], prices[..newest]))
+  best_gains = List.filled_by(newest + 1, room => tenants[room].best_gain(prices[..newest]))
 
   // For the tenant of each room, the best room on offer, and what they'd lose by moving there.
   var moves = List.filled(newest + 1, newest)
@@ -66,12 +66,6 @@ fn auction(tenants: [Member], edit prices: List<Int>, newest: Int) -> List<Int> 
       }
     }
   }
-}
-
-fn best_gain(member: Member, prices: [Int]) -> Int {
-  var best = member.gain(0, prices)
-  for room in 1..prices.size { best = max(best, member.gain(room, prices)) }
-  best
 }
 
 // Moves the tenant of `start` to moves[start], that room's tenant to their own move, and so on,

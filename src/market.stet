@@ -16,6 +16,16 @@ pub data Member {
 // What a member has left of a room's worth after paying its rent.
 pub fn Member.gain(self, room: Int, rents: [Int]) -> Int { @values[room] - rents[room] }
 
+// The most that a member could gain, from any of the rooms that `rents` covers.
+pub fn Member.best_gain(self, rents: [Int]) -> Int {
+  claim every room in 0..rents.size { surplus(self, room, rents) <= result }
+  claim any room in 0..rents.size { surplus(self, room, rents) == result }
+
+  var best = @gain(0, rents)
+  for room in 1..rents.size { best = max(best, @gain(room, rents)) }
+  best
+}
+
 // Whether a member likes this room at its rent at least as well as any other.
 pub fn Member.is_content_in(self, room: Int, rents: [Int]) -> Bool {
   claim result == is_favorite(self, room, rents)
@@ -45,4 +55,13 @@ pub spec fn is_envy_free(tenants: [Member], rents: [Int]) -> Bool {
 
 pub spec fn total_value(tenants: [Member]) -> Int {
   range_list(0, tenants.size).sum(room => tenants[room].values.get(room) else 0)
+}
+
+// Nobody prefers another room at its rent by more than a cent.
+pub spec fn is_envy_free_to_a_cent(tenants: [Member], rents: [Int]) -> Bool {
+  rents.size == tenants.size and every room, tenant in tenants {
+    every other in 0..rents.size {
+      surplus(tenant, other, rents) <= surplus(tenant, room, rents) + 1
+    }
+  }
 }

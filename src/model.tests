@@ -40,3 +40,14 @@ pub fn value_of(tenants: [Member]) -> Int {
   for room, tenant in tenants { total += tenant.values[room] }
   total
 }
+
+pub fn most_envy(tenants: [Member], rents: [Int]) -> Int {
+  var most = 0
+  for room, tenant in tenants {
+    for other, value in tenant.values {
+      most = max(most, (value - rents[other]) - (tenant.values[room] - rents[room]))
+    }
+  }
+
+  most
+}
