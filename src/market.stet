@@ -10,7 +10,8 @@ pub type Cents = Int where 0 <= it <= max_cents
 
 pub data Member {
   name: Text,
-  values: List<Cents>,  // What each room is worth to them.
+  values: List<Cents>,       // What each room is worth to them.
+  limit: Cents = max_cents,  // The most they can pay. No envy-free rent is above the default.
 }
 
 // What a member has left of a room's worth after paying its rent.
@@ -25,6 +26,9 @@ pub fn Member.best_gain(self, rents: [Int]) -> Int {
   for room in 1..rents.size { best = max(best, @gain(room, rents)) }
   best
 }
+
+// How far a rent is above the member's limit. It's negative if they have money to spare.
+pub fn Member.overrun(self, rent: Int) -> Int { rent - @limit }
 
 // Whether a member likes this room at its rent at least as well as any other.
 pub fn Member.is_content_in(self, room: Int, rents: [Int]) -> Bool {

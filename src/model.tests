@@ -1,19 +1,22 @@
 // Small groups to test with, and slow, obvious answers for them. Nothing here calls the solver.
-import ./market { Cents, Member }
+import ./market { Cents, Member, max_cents }
 
 // With so few values, ties are common.
 pub type Small = Int where 0 <= it <= 5
 pub type GroupSize = Int where 1 <= it <= 5
-pub data Figures { values: [Small; 5] }
+pub data Figures { values: [Small; 5], limit: Small? }
 
 pub fn group(size: GroupSize, figures: [Figures; 5]) -> List<Member> {
   List.filled_by(size, at => Member {
     name: "{at}",
     values: List.filled_by(size, room => Cents(figures[at].values[room])),
+    limit: figures[at].limit else max_cents,
   })
 }
 
-pub fn member(name: Str, take values: List<Cents>) -> Member { Member { name, values } }
+pub fn member(name: Str, take values: List<Cents>, limit: Cents = max_cents) -> Member {
+  Member { name, values, limit }
+}
 
 pub fn names(tenants: [Member]) -> Text { tenants.map(tenant => tenant.name).join(" ") }
 

@@ -2,28 +2,97 @@
 //
 // "No envy" only limits the differences between rents. So under any caps there's one envy-free list
 // of rents that's the highest in every room at once, and moving all the caps by the same amount
-// moves that list by the same amount. Promising everyone a certain gain is such a set of caps, and
-// the fairest rents come from the largest promise that still pays for the suite.
+// moves that list by the same amount. The spending limits are one set of caps. A promise that
+// everyone will gain a certain amount is another, and the fairest rents come from the largest
+// promise that still pays for the suite.
 
 import ./assignment { Assignment }
 import ./market { Cents, Member, is_envy_free, is_envy_free_to_a_cent }
 
-// Returns the rent of each room.
+// Returns the rent of each room. If no envy-free rents are within the limits, these go over them by
+// as little as possible.
 pub fn fairest_rents(assignment: Assignment, rent: Cents) -> List<Int> {
   require not assignment.tenants.is_empty()
   claim result.sum() == rent
   claim is_envy_free_to_a_cent(assignment.tenants, result)
 
   tenants = assignment.tenants
+  affordable =
+    highest_rents(assignment, List.filled_by(tenants.size, room => Int(tenants[room].limit)))
+  shortfall = rent - affordable.sum()
+  if shortfall > 0 {
+    overrun = shortfall.ceil_div(tenants.size)
+    return round_to_total(
+      tenants,
+      rent,
+      shifted(affordable, overrun - 1),
+      shifted(affordable, overrun),
+    )
+  }
+
   break_even =
     highest_rents(assignment, List.filled_by(tenants.size, room => Int(tenants[room].values[room])))
-  least_gain = (break_even.sum() - rent).floor_div(tenants.size)
+  promise = largest_promise(break_even, affordable, rent)
   round_to_total(
     tenants,
     rent,
-    shifted(break_even, -least_gain - 1),
-    shifted(break_even, -least_gain),
+    rents_promising(promise + 1, break_even, affordable),
+    rents_promising(promise, break_even, affordable),
   )
+}
+
+// The highest envy-free rents within the limits at which everyone gains at least `promise`.
+fn rents_promising(promise: Int, break_even: [Int], affordable: [Int]) -> List<Int> {
+  claim result == promised(promise, break_even, affordable)
+
+  List.filled_by(affordable.size, room => min(break_even[room] - promise, affordable[room]))
+}
+
+// The same in exact arithmetic, for proofs.
+spec fn promised(promise: Int, break_even: [Int], affordable: [Int]) -> [Int] {
+  claim result.size == affordable.size
+  claim every room in 0..min(break_even.size, affordable.size) {
+    result[room] == min(break_even[room] - promise, affordable[room])
+  }
+
+  range_list(0, affordable.size)
+    .map(room => min((break_even.get(room) else 0) - promise, affordable.get(room) else 0))
+}
+
+// The largest gain that everyone can be promised while the rents still cover `rent`.
+fn largest_promise(break_even: [Int], affordable: [Int], rent: Cents) -> Int {
+  proved require break_even.size == affordable.size > 0 and affordable.sum() >= rent
+  claim promised(result, break_even, affordable).sum() >= rent
+  claim promised(result + 1, break_even, affordable).sum() < rent
+
+  // At first, `possible` is so low that only the limits count, and `too_much` makes every rent
+  // negative.
+  var possible = 0, too_much = 1
+  for room, highest in break_even {
+    invariant possible < too_much and every done in 0..room {
+      possible <= break_even[done] - affordable[done] and break_even[done] < too_much
+    }
+
+    possible = min(possible, highest - affordable[room])
+    too_much = max(too_much, highest + 1)
+  }
+
+  prove promised(possible, break_even, affordable) == affordable
+  prove every each_rent in promised(too_much, break_even, affordable) { each_rent < 0 }
+  while too_much - possible > 1 {
+    invariant possible < too_much
+    invariant promised(possible, break_even, affordable).sum() >= rent
+    invariant promised(too_much, break_even, affordable).sum() < rent
+
+    middle = possible + (too_much - possible) / 2
+    if rents_promising(middle, break_even, affordable).sum() >= rent {
+      possible = middle
+    } else {
+      too_much = middle
+    }
+  }
+
+  possible
 }
 
 // Returns the highest envy-free rents that are no higher than `caps`.
@@ -66,7 +135,8 @@ fn shifted(rents: [Int], change: Int) -> List<Int> {
 }
 
 // The exact rents lie between `low` and `high`, which are at most a cent apart. This starts from
-// `high`, and takes the spare cents off the rents of those who are worst off.
+// `high`, and takes the spare cents off the rents of those who are over their limits, and then of
+// those who are worst off.
 fn round_to_total(tenants: [Member], total: Int, low: [Int], high: [Int]) -> List<Int> {
   proved require low.size == high.size and low.sum() <= total <= high.sum()
   proved require every room in 0..high.size { low[room] <= high[room] }
@@ -81,8 +151,9 @@ fn round_to_total(tenants: [Member], total: Int, low: [Int], high: [Int]) -> Lis
 
     rounded_up = rooms.filter(room => rents[room] > low[room])
     prove not rounded_up.is_empty()
-    neediest = rounded_up.min_by(room => tenants[room].gain(room, rents))
-      else panic("some rent is above its low end")
+    neediest = rounded_up.min_by(
+      room => (-max(tenants[room].overrun(rents[room]), 0), tenants[room].gain(room, rents))
+    ) else panic("some rent is above its low end")
     rents[neediest] -= 1
   }
 

@@ -36,3 +36,33 @@ test "the rents add up, and envy is at most a cent" (
   rents = fairest_rents(best, rent)
   expect rents.sum() == rent and most_envy(best.tenants, rents) <= 1
 }
+
+test "a limit moves rent onto the others" {
+  expect rents_for([member("ann", [700, 300], limit: 500), member("bo", [400, 600])], 1000)
+    == [500, 500]
+}
+
+test "a limit is met even if it leaves someone at the very edge of envy" {
+  expect rents_for([member("ann", [700, 300], limit: 400), member("bo", [400, 600])], 1000)
+    == [400, 600]
+}
+
+test "a limit that would cause envy is passed by as little as possible" {
+  expect rents_for([member("ann", [700, 300], limit: 100), member("bo", [400, 600])], 1000)
+    == [400, 600]
+}
+
+test "limits that add up to less than the rent are passed by the same amount" {
+  members = [member("ann", [700, 300], limit: 500), member("bo", [400, 600], limit: 400)]
+  expect rents_for(members, 1000) == [550, 450]
+}
+
+test "half a cent is rounded in favor of a limit" {
+  // The rooms are alike, so exact rents would be 500.5 each.
+  members = [member("ann", [900, 900], limit: 500), member("bo", [600, 600])]
+  best = assignment.most_valuable(members)
+  rents = fairest_rents(best, 1001)
+  for room, tenant in best.tenants {
+    expect rents[room] == if tenant.name == "ann" { 500 } else { 501 }
+  }
+}
