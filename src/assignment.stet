@@ -1,7 +1,7 @@
-// Finds the assignment with the highest total value.
+// Finds the assignment with the highest total value, and settles ties in favor of spending limits.
 //
-// This is the Hungarian method, run as an auction. graph.min_cost_assignment isn't used because its
-// costs stop at 32 bits, which is less than a month's rent in some currencies.
+// The first part is the Hungarian method, run as an auction. graph.min_cost_assignment isn't used
+// because its costs stop at 32 bits, which is less than a month's rent in some currencies.
 
 import ./market { Member, is_envy_free, is_square, total_value }
 import ./welfare
@@ -66,6 +66,64 @@ fn auction(tenants: [Member], edit prices: List<Int>, newest: Int) -> List<Int> 
       }
     }
   }
+}
+
+// Assignments that tie for the highest value have the same envy-free rents, and give each member
+// the same gain. But a member's rent differs between them, so some may meet the limits and others
+// not. This moves to one that suits the limits at least as well as any other.
+pub fn suited_to_limits(assignment: Assignment) -> Assignment {
+  claim is_permutation(result.tenants, assignment.tenants)
+
+  prices = assignment.prices
+  var tenants = copy assignment.tenants
+
+  // Each trade lowers the largest overrun among those who take part, so the trading ends.
+  while trade_once_each(edit tenants, prices) {
+    invariant is_permutation(tenants, assignment.tenants)
+  }
+
+  if not is_everyone_content(tenants, prices) { panic("a trade left a member envious") }
+  Assignment { tenants, prices }
+}
+
+// Gives the tenant of each room a turn to start a trade. Returns whether anyone moved.
+fn trade_once_each(edit tenants: List<Member>, prices: [Int]) -> Bool {
+  claim is_permutation(tenants, old tenants)
+
+  var has_traded = false
+  for room in 0..tenants.size {
+    invariant is_permutation(tenants, old tenants)
+
+    if find_trade(tenants, prices, room) is some(moves) {
+      move_around(edit tenants, room, moves)
+      has_traded = true
+    }
+  }
+
+  has_traded
+}
+
+// Looks for a ring of moves that takes the tenant of `start` to a cheaper room. Everyone in the
+// ring has to like their new room as much as their old one, and end up with a smaller overrun than
+// that tenant has now.
+fn find_trade(tenants: [Member], prices: [Int], start: Int) -> List<Int>? {
+  overrun = tenants[start].overrun(prices[start])
+  var moves = List.filled(tenants.size, start), on_offer: List<Int> = [start]
+  var is_on_offer = List.filled_by(tenants.size, room => room == start)
+  while on_offer.pop() is some(offer) {
+    for room, tenant in tenants {
+      if is_on_offer[room] and room != start { continue }
+      if tenant.gain(offer, prices) >= tenant.gain(room, prices)
+          and tenant.overrun(prices[offer]) < overrun {
+        moves[room] = offer
+        if room == start { return moves }
+        is_on_offer[room] = true
+        on_offer.push(room)
+      }
+    }
+  }
+
+  none
 }
 
 // Moves the tenant of `start` to moves[start], that room's tenant to their own move, and so on,

@@ -54,3 +54,46 @@ pub fn most_envy(tenants: [Member], rents: [Int]) -> Int {
 
   most
 }
+
+pub fn least_gain(tenants: [Member], rents: [Int]) -> Int {
+  List.filled_by(rents.size, room => tenants[room].values[room] - rents[room]).min()
+    else panic("no rooms")
+}
+
+// Zero if everyone is within their limit.
+pub fn most_overrun(tenants: [Member], rents: [Int]) -> Int {
+  var most = 0
+  for room, tenant in tenants { most = max(most, rents[room] - tenant.limit) }
+  most
+}
+
+pub data Outcome { overrun: Int, least_gain: Int }
+
+// Tries every assignment with every list of rents, and returns the best outcome without any envy.
+// `spread` is the largest value, which no two envy-free rents can differ by more than.
+pub fn best_outcome(members: [Member], rent: Int, spread: Int) -> Outcome? {
+  var outcomes = List<Outcome>()
+  all_rents =
+    rent_lists(members.size, rent, rent / members.size - spread, rent / members.size + spread)
+  for tenants in assignments(members) {
+    for rents in all_rents {
+      if most_envy(tenants, rents) > 0 { continue }
+      outcomes.push(Outcome {
+        overrun: most_overrun(tenants, rents),
+        least_gain: least_gain(tenants, rents),
+      })
+    }
+  }
+
+  copy outcomes.min_by(outcome => (outcome.overrun, -outcome.least_gain))
+}
+
+fn rent_lists(size: Int, total: Int, low: Int, high: Int) -> List<List<Int>> {
+  if size == 1 { return [[total]] }
+  var lists = List<List<Int>>()
+  for last in low..=high {
+    for others in rent_lists(size - 1, total - last, low, high) { lists.push(others + [last]) }
+  }
+
+  lists
+}
