@@ -69,3 +69,38 @@ pub spec fn is_envy_free_to_a_cent(tenants: [Member], rents: [Int]) -> Bool {
     }
   }
 }
+
+// Nobody's rent is more than `overrun` above their limit.
+pub spec fn is_within_limits(tenants: [Member], rents: [Int], overrun: Int) -> Bool {
+  every room, tenant in tenants { (rents.get(room) else 0) <= tenant.limit + overrun }
+}
+
+pub spec fn everyone_gains(tenants: [Member], rents: [Int], least: Int) -> Bool {
+  every room, tenant in tenants { surplus(tenant, room, rents) >= least }
+}
+
+// A split that the group could have had instead. Its rents may add up to more than the suite's, so
+// that this covers exact rents with fractions of a cent too: rounding them all up adds no envy.
+pub spec fn is_alternative(tenants: [Member], rents: [Int], rent: Int) -> Bool {
+  is_envy_free(tenants, rents) and rents.sum() >= rent
+}
+
+// One split is at least as fair as a rival. It goes no further over the limits. And if the rival is
+// within them, its worst-off member is no worse off than the rival's.
+pub spec fn is_as_fair(
+  tenants: [Member],
+  rents: [Int],
+  rival: [Member],
+  rival_rents: [Int],
+) -> Bool {
+  (every overrun: Int {
+    if overrun >= 0 and is_within_limits(rival, rival_rents, overrun) {
+      is_within_limits(tenants, rents, overrun)
+    }
+  })
+    and every least: Int {
+      if is_within_limits(rival, rival_rents, 0) and everyone_gains(rival, rival_rents, least) {
+        everyone_gains(tenants, rents, least)
+      }
+    }
+}

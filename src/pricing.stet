@@ -6,8 +6,13 @@
 // everyone will gain a certain amount is another, and the fairest rents come from the largest
 // promise that still pays for the suite.
 
+part proofs/pricing
+
 import ./assignment { Assignment }
-import ./market { Cents, Member, is_envy_free, is_envy_free_to_a_cent }
+import ./market {
+  Cents, Member, everyone_gains, is_alternative, is_envy_free, is_envy_free_to_a_cent, is_favorite,
+  is_as_fair, is_within_limits,
+}
 
 // Returns the rent of each room. If no envy-free rents are within the limits, these go over them by
 // as little as possible.
@@ -15,30 +20,42 @@ pub fn fairest_rents(assignment: Assignment, rent: Cents) -> List<Int> {
   require not assignment.tenants.is_empty()
   claim result.sum() == rent
   claim is_envy_free_to_a_cent(assignment.tenants, result)
+  claim are_fairest(assignment.tenants, result, rent)
 
   tenants = assignment.tenants
-  affordable =
-    highest_rents(assignment, List.filled_by(tenants.size, room => Int(tenants[room].limit)))
+  limits = List.filled_by(tenants.size, room => Int(tenants[room].limit))
+  affordable = highest_rents(assignment, limits)
+  prove is_highest_affordable(tenants, affordable)
+
   shortfall = rent - affordable.sum()
   if shortfall > 0 {
     overrun = shortfall.ceil_div(tenants.size)
-    return round_to_total(
-      tenants,
-      rent,
-      shifted(affordable, overrun - 1),
-      shifted(affordable, overrun),
-    )
+    rents =
+      round_to_total(tenants, rent, shifted(affordable, overrun - 1), shifted(affordable, overrun))
+    proof fairest_over_limits(tenants, rents, rent, affordable, overrun)
+    return rents
   }
 
-  break_even =
-    highest_rents(assignment, List.filled_by(tenants.size, room => Int(tenants[room].values[room])))
+  own_values = List.filled_by(tenants.size, room => Int(tenants[room].values[room]))
+  break_even = highest_rents(assignment, own_values)
+  proof highest_break_even(tenants, own_values, break_even)
+
   promise = largest_promise(break_even, affordable, rent)
-  round_to_total(
+  rents = round_to_total(
     tenants,
     rent,
     rents_promising(promise + 1, break_even, affordable),
     rents_promising(promise, break_even, affordable),
   )
+  proof fairest_within_limits(tenants, rents, rent, affordable, break_even, promise)
+  rents
+}
+
+// No alternative rents for these tenants do better on the limits, or for the worst-off member.
+pub spec fn are_fairest(tenants: [Member], rents: [Int], rent: Int) -> Bool {
+  every rival: List<Int> {
+    if is_alternative(tenants, rival, rent) { is_as_fair(tenants, rents, tenants, rival) }
+  }
 }
 
 // The highest envy-free rents within the limits at which everyone gains at least `promise`.
@@ -46,17 +63,6 @@ fn rents_promising(promise: Int, break_even: [Int], affordable: [Int]) -> List<I
   claim result == promised(promise, break_even, affordable)
 
   List.filled_by(affordable.size, room => min(break_even[room] - promise, affordable[room]))
-}
-
-// The same in exact arithmetic, for proofs.
-spec fn promised(promise: Int, break_even: [Int], affordable: [Int]) -> [Int] {
-  claim result.size == affordable.size
-  claim every room in 0..min(break_even.size, affordable.size) {
-    result[room] == min(break_even[room] - promise, affordable[room])
-  }
-
-  range_list(0, affordable.size)
-    .map(room => min((break_even.get(room) else 0) - promise, affordable.get(room) else 0))
 }
 
 // The largest gain that everyone can be promised while the rents still cover `rent`.
@@ -98,12 +104,16 @@ fn largest_promise(break_even: [Int], affordable: [Int], rent: Cents) -> Int {
 // Returns the highest envy-free rents that are no higher than `caps`.
 fn highest_rents(assignment: Assignment, caps: [Int]) -> List<Int> {
   require caps.size == assignment.tenants.size
-  claim is_envy_free(assignment.tenants, result)
+  claim is_envy_free(assignment.tenants, result) and is_at_most(result, caps, 0)
+  claim stays_above(assignment.tenants, caps, result)
 
   // This is Bellman and Ford's method. It settles within one pass for each room, because the
   // assignment has the highest total value.
   var rents = copy caps
-  while lower_envious(assignment.tenants, edit rents) {}
+  while lower_envious(assignment.tenants, edit rents) {
+    invariant is_at_most(rents, caps, 0) and stays_above(assignment.tenants, caps, rents)
+  }
+
   rents
 }
 
@@ -113,10 +123,13 @@ fn lower_envious(tenants: [Member], edit rents: List<Int>) -> Bool {
   require rents.size == tenants.size
   claim rents.size == tenants.size
   claim result or is_envy_free(tenants, rents)
+  claim is_at_most(rents, old rents, 0) and stays_above(tenants, old rents, rents)
 
   var found_envy = false
   for room, tenant in tenants {
-    invariant found_envy or every done in 0..room { market.is_favorite(tenants[done], done, rents) }
+    invariant found_envy or every done in 0..room { is_favorite(tenants[done], done, rents) }
+
+    invariant is_at_most(rents, old rents, 0) and stays_above(tenants, old rents, rents)
 
     envy = tenant.best_gain(rents) - tenant.gain(room, rents)
     if envy > 0 {
