@@ -3,8 +3,10 @@
 // The first part is the Hungarian method, run as an auction. graph.min_cost_assignment isn't used
 // because its costs stop at 32 bits, which is less than a month's rent in some currencies.
 
-import ./market { Member, is_envy_free, is_square, total_value }
-import ./welfare
+part proofs/assignment
+
+import ./market { Member, is_envy_free, is_square, is_within_limits, surplus, total_value }
+import ./welfare { best_surplus }
 
 // An assignment, with prices at which nobody envies anybody. The prices don't add up to anything in
 // particular. They are the evidence that no assignment has a higher total value.
@@ -73,6 +75,13 @@ fn auction(tenants: [Member], edit prices: List<Int>, newest: Int) -> List<Int> 
 // not. This moves to one that suits the limits at least as well as any other.
 pub fn suited_to_limits(assignment: Assignment) -> Assignment {
   claim is_permutation(result.tenants, assignment.tenants)
+  claim every rival: List<Member>, rents: List<Int>, overrun: Int {
+    if is_permutation(rival, result.tenants)
+        and is_envy_free(rival, rents)
+        and is_within_limits(rival, rents, overrun) {
+      is_within_limits(result.tenants, rents, overrun)
+    }
+  }
 
   prices = assignment.prices
   var tenants = copy assignment.tenants
@@ -89,10 +98,17 @@ pub fn suited_to_limits(assignment: Assignment) -> Assignment {
 // Gives the tenant of each room a turn to start a trade. Returns whether anyone moved.
 fn trade_once_each(edit tenants: List<Member>, prices: [Int]) -> Bool {
   claim is_permutation(tenants, old tenants)
+  claim if not result and is_envy_free(tenants, prices) {
+    every room in 0..tenants.size { is_settled(tenants, room) }
+  }
 
   var has_traded = false
   for room in 0..tenants.size {
     invariant is_permutation(tenants, old tenants)
+
+    invariant if not has_traded and is_envy_free(tenants, prices) {
+      every done in 0..room { is_settled(tenants, done) }
+    }
 
     if find_trade(tenants, prices, room) is some(moves) {
       move_around(edit tenants, room, moves)
@@ -107,11 +123,29 @@ fn trade_once_each(edit tenants: List<Member>, prices: [Int]) -> Bool {
 // ring has to like their new room as much as their old one, and end up with a smaller overrun than
 // that tenant has now.
 fn find_trade(tenants: [Member], prices: [Int], start: Int) -> List<Int>? {
+  claim if result is none and is_envy_free(tenants, prices) { is_settled(tenants, start) }
+
   overrun = tenants[start].overrun(prices[start])
   var moves = List.filled(tenants.size, start), on_offer: List<Int> = [start]
   var is_on_offer = List.filled_by(tenants.size, room => room == start)
   while on_offer.pop() is some(offer) {
+    invariant is_on_offer.size == tenants.size and is_on_offer[start]
+    invariant every tried in 0..tenants.size {
+      if is_on_offer[tried] and not on_offer.has(tried) {
+        has_no_taker(tenants, prices, start, is_on_offer, tried, overrun)
+      }
+    }
+
     for room, tenant in tenants {
+      invariant is_on_offer.size == tenants.size and is_on_offer[start]
+      invariant every tried in 0..tenants.size {
+        if is_on_offer[tried] and not on_offer.has(tried) and tried != offer {
+          has_no_taker(tenants, prices, start, is_on_offer, tried, overrun)
+        }
+      }
+
+      invariant has_no_taker(tenants, prices, start, is_on_offer[..room], offer, overrun)
+
       if is_on_offer[room] and room != start { continue }
       if tenant.gain(offer, prices) >= tenant.gain(room, prices)
           and tenant.overrun(prices[offer]) < overrun {
@@ -121,6 +155,10 @@ fn find_trade(tenants: [Member], prices: [Int], start: Int) -> List<Int>? {
         on_offer.push(room)
       }
     }
+  }
+
+  prove if is_envy_free(tenants, prices) { is_settled(tenants, start) } by {
+    dead_end_is_settled(tenants, prices, start, is_on_offer, overrun)
   }
 
   none

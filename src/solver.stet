@@ -1,7 +1,9 @@
 // Puts the assignment and the rents together.
 
 import ./assignment
-import ./market { Cents, Member, is_envy_free_to_a_cent, is_square, total_value }
+import ./market {
+  Cents, Member, is_alternative, is_as_fair, is_envy_free_to_a_cent, is_square, total_value,
+}
 import ./pricing
 import ./welfare
 
@@ -20,6 +22,13 @@ pub fn fairest_split(members: [Member], rent: Cents) -> Split {
   claim result.rents.sum() == rent
   claim is_envy_free_to_a_cent(result.tenants, result.rents)
 
+  // No envy-free split does better on the limits or for the worst-off member, with any assignment.
+  claim every rival: List<Member>, rival_rents: List<Int> {
+    if is_permutation(rival, members) and is_alternative(rival, rival_rents, rent) {
+      is_as_fair(result.tenants, result.rents, rival, rival_rents)
+    }
+  }
+
   chosen = assignment.suited_to_limits(assignment.most_valuable(members))
   prove every rival: List<Member> {
     if is_permutation(rival, members) { total_value(rival) <= total_value(chosen.tenants) }
@@ -27,5 +36,23 @@ pub fn fairest_split(members: [Member], rent: Cents) -> Split {
     welfare.envy_free_is_most_valuable(chosen.tenants, chosen.prices, rival)
   }
 
-  Split { tenants: chosen.tenants, rents: pricing.fairest_rents(chosen, rent) }
+  rents = pricing.fairest_rents(chosen, rent)
+  prove every rival: List<Member>, rival_rents: List<Int> {
+    if is_permutation(rival, members) and is_alternative(rival, rival_rents, rent) {
+      is_as_fair(chosen.tenants, rents, rival, rival_rents)
+    }
+  } by {
+    prove is_permutation(rival, chosen.tenants) and is_permutation(chosen.tenants, rival)
+    welfare.rents_carry_over(chosen.tenants, chosen.prices, rival, rival_rents)
+    prove is_as_fair(chosen.tenants, rents, chosen.tenants, rival_rents)
+    prove every least: Int {
+      if market.everyone_gains(rival, rival_rents, least) {
+        market.everyone_gains(chosen.tenants, rival_rents, least)
+      }
+    } by {
+      welfare.gains_carry_over(chosen.tenants, rival, rival_rents, least)
+    }
+  }
+
+  Split { tenants: chosen.tenants, rents }
 }

@@ -1,6 +1,6 @@
 // Facts about envy-free rents that the solver's claims rest on. Nothing here runs.
 
-import ./market { Member, is_envy_free, is_favorite, surplus, total_value }
+import ./market { Member, everyone_gains, is_envy_free, is_favorite, surplus, total_value }
 
 // The most that a member can gain from one of the first `count` rooms.
 pub spec fn best_among(member: Member, rents: [Int], count: Int) -> Int {
@@ -38,5 +38,64 @@ proof fn value_in_first(tenants: [Member], rents: [Int], rival: [Member], count:
     value_in_first(tenants, rents, rival, count - 1)
     prove best_surplus(tenants[count - 1], rents) == surplus(tenants[count - 1], count - 1, rents)
     prove best_surplus(rival[count - 1], rents) >= surplus(rival[count - 1], count - 1, rents)
+  }
+}
+
+// If `f` is nowhere lower on one list than on a permutation of it, then it's the same everywhere.
+pub proof fn same_everywhere(a: [Member], b: [Member], f: fn(Member) -> Int) {
+  require is_permutation(a, b), a.size == b.size, every at in 0..a.size { f(a[at]) <= f(b[at]) }
+  claim every at in 0..a.size { f(a[at]) == f(b[at]) }
+
+  permutation_sum(a, b, f)
+  prove every at in 0..a.size { f(a[at]) == f(b[at]) } by { gap_in_first(a, b, f, at, a.size) }
+}
+
+proof fn gap_in_first(a: [Member], b: [Member], f: fn(Member) -> Int, at: Int, count: Int) {
+  require a.size == b.size,
+    0 <= at < a.size,
+    0 <= count <= a.size,
+    every each_at in 0..a.size { f(a[each_at]) <= f(b[each_at]) }
+  decreases count
+  claim b[..count].sum(f) - a[..count].sum(f) >= if at < count { f(b[at]) - f(a[at]) } else { 0 }
+
+  if count > 0 { gap_in_first(a, b, f, at, count - 1) }
+}
+
+// Rents that are envy-free for one assignment are envy-free for any other that has such rents.
+pub proof fn rents_carry_over(tenants: [Member], prices: [Int], rival: [Member], rents: [Int]) {
+  require is_envy_free(tenants, prices), is_envy_free(rival, rents), is_permutation(tenants, rival)
+  claim is_envy_free(tenants, rents) and is_envy_free(rival, prices)
+
+  permutation_size(tenants, rival)
+  prove every room in 0..tenants.size {
+    best_surplus(tenants[room], prices) == surplus(tenants[room], room, prices)
+      and best_surplus(rival[room], rents) == surplus(rival[room], room, rents)
+      and best_surplus(tenants[room], rents) >= surplus(tenants[room], room, rents)
+      and best_surplus(rival[room], prices) >= surplus(rival[room], room, prices)
+  }
+
+  same_everywhere(
+    tenants,
+    rival,
+    member => best_surplus(member, prices) - best_surplus(member, rents),
+  )
+  prove every room in 0..tenants.size {
+    best_surplus(tenants[room], rents) == surplus(tenants[room], room, rents)
+      and best_surplus(rival[room], prices) == surplus(rival[room], room, prices)
+  }
+}
+
+// At the same envy-free rents, each member gains the same in either assignment.
+pub proof fn gains_carry_over(tenants: [Member], rival: [Member], rents: [Int], least: Int) {
+  require is_envy_free(tenants, rents),
+    is_permutation(tenants, rival),
+    everyone_gains(rival, rents, least)
+  claim everyone_gains(tenants, rents, least)
+
+  permutation_size(tenants, rival)
+  prove every room, member in rival { best_surplus(member, rents) >= surplus(member, room, rents) }
+  permutation_all(tenants, rival, member => best_surplus(member, rents) >= least)
+  prove every room, tenant in tenants {
+    best_surplus(tenant, rents) == surplus(tenant, room, rents)
   }
 }
