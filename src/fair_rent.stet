@@ -1,0 +1,109 @@
+// The library's entry point. `divide` turns a suite and its members' private bids into a plan that
+// all of them may see.
+
+import json { Json }
+import unicode
+import ./market { Cents, Member, max_cents }
+import ./solver
+
+pub type Money = Decimal(2)
+
+// An amount that a person states, which is at most a trillion.
+pub type Amount = Money where 0 <= it <= 1_000_000_000_000
+
+pub type Name = Text where is_printable_name(it), "can't be blank or have control characters"
+
+pub data Suite is Json { rent: Amount, rooms: List<Name> }
+
+// What one member states in private.
+pub data Bid is Json {
+  member: Name,
+  values: Map<Text, Amount>,  // What each room is worth to them per month.
+  limit: Amount? = none,      // The most that they can pay per month.
+}
+
+// The outcome. It holds nobody's values or limit, so it can be shown to everyone.
+pub data Plan {
+  shares: List<Share>,   // One for each room, in the suite's order.
+  are_limits_met: Bool,  // If not, no envy-free rents meet them all, and these come closest.
+}
+
+// The rent is negative if the others pay this member to take the room.
+pub data Share { room: Name, member: Name, rent: Money }
+
+pub type Problem =
+  | no_rooms
+  | repeated_room(Text)
+  | repeated_member(Text)
+  | wrong_group_size(rooms: Int, members: Int)
+  | missing_value(member: Text, room: Text)
+  | unknown_room(member: Text, room: Text)
+
+Problem is Shown {
+  fn text(self) -> Text {
+    match self {
+      :no_rooms => "the suite has no rooms"
+      :repeated_room(room) => "the suite lists the room \"{room}\" twice"
+      :repeated_member(member) => "{member} has more than one bid"
+      :wrong_group_size(rooms, members) => "each room needs one member, but the suite has {rooms.with_noun("room", "rooms")} and {members.with_noun("bid", "bids")}"
+      :missing_value(member, room) => "{member} gives no value for the room \"{room}\""
+      :unknown_room(member, room) =>
+        "{member} gives a value for \"{room}\", which isn't a room of the suite"
+    }
+  }
+}
+
+// Assigns the rooms and sets their rents. The order of the bids makes no difference.
+pub fn divide(suite: Suite, bids: [Bid]) -> Plan fails Problem uses nothing {
+  if suite.rooms.is_empty() { fail :no_rooms }
+  if first_repeat(suite.rooms) is some(room) { fail :repeated_room(room) }
+  if first_repeat(bids.map(bid => bid.member)) is some(member) { fail :repeated_member(member) }
+  if bids.size != suite.rooms.size {
+    fail :wrong_group_size(rooms: suite.rooms.size, members: bids.size)
+  }
+
+  // The solver settles exact ties by position, so this makes them depend on the names alone.
+  var members = bids.map(bid => bid.to_member(suite.rooms))
+  members.sort_by(member => member.name[..])
+
+  split = solver.fairest_split(members, Cents(suite.rent.units))
+  Plan {
+    shares: List.filled_by(suite.rooms.size, at => Share {
+      room: suite.rooms[at],
+      member: Name(split.tenants[at].name),
+      rent: Money.units(split.rents[at]),
+    }),
+    are_limits_met: every room, tenant in split.tenants { tenant.overrun(split.rents[room]) <= 0 },
+  }
+}
+
+// What this member says that a room is worth.
+pub fn Bid.value_of(self, room: Str) -> Amount fails Problem {
+  @values.get(room) else fail :missing_value(member: @member, room: room)
+}
+
+fn Bid.to_member(self, rooms: [Name]) -> Member fails Problem {
+  for room, _ in @values {
+    if not rooms.any(known => known == room) { fail :unknown_room(member: @member, room: room) }
+  }
+
+  Member {
+    name: @member,
+    values: rooms.map(room => Cents(@value_of(room).units)),
+    limit: if @limit is some(limit) { limit.units } else { max_cents },
+  }
+}
+
+// Names that differ only in case or in the spaces around them would be mixed up in a report.
+fn first_repeat(names: [Name]) -> Text? {
+  var seen = Set<Text>()
+  for name in names {
+    if not seen.add(unicode.name_key(name)) { return name }
+  }
+
+  none
+}
+
+fn is_printable_name(name: Str) -> Bool {
+  not unicode.trim(name).is_empty() and not name.char_list().any(char => char.is_unsafe_to_print())
+}
