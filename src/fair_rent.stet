@@ -55,6 +55,39 @@ Problem is Shown {
 
 // Assigns the rooms and sets their rents. The order of the bids makes no difference.
 pub fn divide(suite: Suite, bids: [Bid]) -> Plan fails Problem uses nothing {
+  // Each room has one share, and each member has one of those.
+  claim if succeeds {
+    result.shares.size == suite.rooms.size == bids.size
+      and (every at, share in result.shares { share.room == suite.rooms[at] })
+      and every bid in bids {
+        any share in result.shares { share.member == bid.member }
+      }
+  }
+
+  claim if succeeds {
+    result.shares.sum(share => share.rent.units) == suite.rent.units
+  }
+
+  // By their own bid, nobody prefers another room by more than a cent.
+  claim if succeeds {
+    every bid in bids {
+      every own in result.shares {
+        if own.member == bid.member {
+          every other in result.shares { gain_from(bid, other) <= gain_from(bid, own) + 1 }
+        }
+      }
+    }
+  }
+
+  // The plan says that the limits are met exactly when they are.
+  claim if succeeds {
+    result.are_limits_met == every bid in bids {
+      every share in result.shares {
+        if share.member == bid.member and bid.limit is some(limit) { share.rent <= limit }
+      }
+    }
+  }
+
   if suite.rooms.is_empty() { fail :no_rooms }
   if first_repeat(suite.rooms) is some(room) { fail :repeated_room(room) }
   if first_repeat(bids.map(bid => bid.member)) is some(member) { fail :repeated_member(member) }
@@ -67,6 +100,14 @@ pub fn divide(suite: Suite, bids: [Bid]) -> Plan fails Problem uses nothing {
   members.sort_by(member => member.name[..])
 
   split = solver.fairest_split(members, Cents(suite.rent.units))
+
+  // Names are distinct, so a tenant's name picks out the bid that they were made from.
+  prove every tenant in split.tenants {
+    every bid in bids {
+      if tenant.name == bid.member { stands_for(tenant, bid, suite.rooms) }
+    }
+  }
+
   Plan {
     shares: List.filled_by(suite.rooms.size, at => Share {
       room: suite.rooms[at],
@@ -83,6 +124,8 @@ pub fn Bid.value_of(self, room: Str) -> Amount fails Problem {
 }
 
 fn Bid.to_member(self, rooms: [Name]) -> Member fails Problem {
+  claim if succeeds { stands_for(result, self, rooms) }
+
   for room, _ in @values {
     if not rooms.any(known => known == room) { fail :unknown_room(member: @member, room: room) }
   }
@@ -96,6 +139,8 @@ fn Bid.to_member(self, rooms: [Name]) -> Member fails Problem {
 
 // Names that differ only in case or in the spaces around them would be mixed up in a report.
 fn first_repeat(names: [Name]) -> Text? {
+  claim if result is none { names.all_distinct(name => name) }
+
   var seen = Set<Text>()
   for name in names {
     if not seen.add(unicode.name_key(name)) { return name }
@@ -106,4 +151,18 @@ fn first_repeat(names: [Name]) -> Text? {
 
 fn is_printable_name(name: Str) -> Bool {
   not unicode.trim(name).is_empty() and not name.char_list().any(char => char.is_unsafe_to_print())
+}
+
+// In cents, what a room is worth to a member less its rent.
+spec fn gain_from(bid: Bid, share: Share) -> Int { cents_for(bid, share.room) - share.rent.units }
+
+spec fn cents_for(bid: Bid, room: Str) -> Int {
+  if bid.values.get(room) is some(value) { value.units } else { 0 }
+}
+
+spec fn stands_for(member: Member, bid: Bid, rooms: [Name]) -> Bool {
+  member.name == bid.member
+    and member.values.size == rooms.size
+    and member.limit == (if bid.limit is some(limit) { limit.units } else { max_cents })
+    and every at, room in rooms { member.values[at] == cents_for(bid, room) }
 }

@@ -11,7 +11,7 @@ pub type Cents = Int where 0 <= it <= max_cents
 pub data Member {
   name: Text,
   values: List<Cents>,       // What each room is worth to them.
-  limit: Cents = max_cents,  // The most they can pay. No envy-free rent is above the default.
+  limit: Cents = max_cents,  // The most they can pay. No rent is ever above the default.
 }
 
 // What a member has left of a room's worth after paying its rent.

@@ -2,7 +2,8 @@
 
 import ./assignment
 import ./market {
-  Cents, Member, is_alternative, is_as_fair, is_envy_free_to_a_cent, is_square, total_value,
+  Cents, Member, is_alternative, is_as_fair, is_envy_free_to_a_cent, is_square, max_cents,
+  total_value,
 }
 import ./pricing
 import ./welfare
@@ -21,6 +22,9 @@ pub fn fairest_split(members: [Member], rent: Cents) -> Split {
 
   claim result.rents.sum() == rent
   claim is_envy_free_to_a_cent(result.tenants, result.rents)
+
+  // So a member who sets no limit is never over it.
+  claim every room_rent in result.rents { room_rent <= max_cents }
 
   // No envy-free split does better on the limits or for the worst-off member, with any assignment.
   claim every rival: List<Member>, rival_rents: List<Int> {
@@ -52,6 +56,10 @@ pub fn fairest_split(members: [Member], rent: Cents) -> Split {
     } by {
       welfare.gains_carry_over(chosen.tenants, rival, rival_rents, least)
     }
+  }
+
+  prove every room in 0..rents.size { rents[room] <= max_cents } by {
+    welfare.rent_is_bounded(chosen.tenants, rents, room)
   }
 
   Split { tenants: chosen.tenants, rents }

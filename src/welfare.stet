@@ -1,6 +1,9 @@
 // Facts about envy-free rents that the solver's claims rest on. Nothing here runs.
 
-import ./market { Member, everyone_gains, is_envy_free, is_favorite, surplus, total_value }
+import ./market {
+  Member, everyone_gains, is_envy_free, is_envy_free_to_a_cent, max_cents, is_favorite, surplus,
+  total_value,
+}
 
 // The most that a member can gain from one of the first `count` rooms.
 pub spec fn best_among(member: Member, rents: [Int], count: Int) -> Int {
@@ -97,5 +100,21 @@ pub proof fn gains_carry_over(tenants: [Member], rival: [Member], rents: [Int], 
   permutation_all(tenants, rival, member => best_surplus(member, rents) >= least)
   prove every room, tenant in tenants {
     best_surplus(tenant, rents) == surplus(tenant, room, rents)
+  }
+}
+
+// If one rent were above the largest amount, its tenant would envy anyone who paid less than
+// nothing.
+pub proof fn rent_is_bounded(tenants: [Member], rents: [Int], room: Int) {
+  require is_envy_free_to_a_cent(tenants, rents), rents.sum() <= max_cents, 0 <= room < rents.size
+  claim rents[room] <= max_cents
+
+  if rents[room] > max_cents {
+    prove every other in 0..rents.size {
+      surplus(tenants[room], other, rents) <= surplus(tenants[room], room, rents) + 1
+    }
+
+    prove every other in 0..rents.size { rents[other] >= 0 }
+    prove rents.sum() >= rents[room]
   }
 }
