@@ -38,6 +38,7 @@ pub type Problem =
   | wrong_group_size(rooms: Int, members: Int)
   | missing_value(member: Text, room: Text)
   | unknown_room(member: Text, room: Text)
+  | bid_not_in_plan(Text)
 
 Problem is Shown {
   fn text(self) -> Text {
@@ -49,6 +50,7 @@ Problem is Shown {
       :missing_value(member, room) => "{member} gives no value for the room \"{room}\""
       :unknown_room(member, room) =>
         "{member} gives a value for \"{room}\", which isn't a room of the suite"
+      :bid_not_in_plan(member) => "the plan wasn't made from this bid of {member}'s"
     }
   }
 }
