@@ -1,0 +1,77 @@
+import ./fair_rent { Amount, Bid, Suite, divide }
+import ./samples { bid, two_rooms }
+
+fn letter_to(reader: Bid, other: Bid, rent: Amount = 1000) -> Text {
+  letter(explanation.explain(divide(two_rooms(rent), [reader, other]), reader))
+}
+
+test "the report has the rooms, the rents and their total" {
+  expect report(divide(two_rooms(), [bid("Ann", 700, 300), bid("Bo", 400, 600)])) == """
+    Room    Member      Rent
+    Window  Ann       550.00
+    Nook    Bo        450.00
+    Total           1,000.00
+
+    By their own figures, nobody prefers another room at its rent by more than a cent.
+    Nobody's rent is above their spending limit.
+
+    """
+}
+
+test "the report says that the limits can't be met, but not whose" {
+  expect report(divide(two_rooms(), [bid("Ann", 700, 300, limit: 123), bid("Bo", 400, 600)])) == """
+    Room    Member      Rent
+    Window  Ann       400.00
+    Nook    Bo        600.00
+    Total           1,000.00
+
+    By their own figures, nobody prefers another room at its rent by more than a cent.
+    The spending limits can't all be met without envy. These rents come as close as they can.
+
+    """
+}
+
+test "a letter has the member's own figures" {
+  expect letter_to(bid("Ann", 700, 300, limit: 550), bid("Bo", 400, 600)) == """
+    Ann, you have Window for 550.00 a month.
+
+    Room            Worth to you    Rent  Your gain
+    Window (yours)        700.00  550.00     150.00
+    Nook                  300.00  450.00    -150.00
+
+    Your gain is what a room is worth to you, less its rent.
+    Your room is your best deal, by 300.00 over Nook.
+    Your rent is within your limit of 550.00.
+
+    """
+}
+
+test "a letter says how far the rent is over the limit" {
+  expect letter_to(bid("Ann", 700, 300, limit: 123), bid("Bo", 400, 600)).ends_with(
+    "Your rent is 277.00 over your limit of 123.00, as no envy-free rents meet every limit.\n"
+  )
+}
+
+test "a letter owns up to a tie, a rounded cent and a loss" {
+  ann = bid("Ann", 600, 600)
+  bo = bid("Bo", 500, 500)
+  expect letter_to(ann, bo).contains("No room is a better deal for you, and")
+  expect letter_to(ann, bo, rent: 1000.01).contains("is 0.01 better for you, only because")
+  expect letter_to(bo, ann, rent: 1100)
+    .ends_with("Your rent is 50.00 more than your room is worth to you.\n")
+}
+
+test "a negative rent is spelled out" {
+  // Both gain 2,000 at rents of 3,000 and -2,000.
+  ann = bid("Ann", 5000, 0)
+  bo = bid("Bo", 4000, 0)
+  expect report(divide(two_rooms(), [ann, bo])).contains("Nook    Bo      -2,000.00\n")
+  expect report(divide(two_rooms(), [ann, bo])).ends_with("pay that member to take the room.\n")
+  expect letter_to(bo, ann).starts_with("Bo, you have Nook and are paid 2,000.00 a month.\n")
+}
+
+test "a lone member has nothing to compare with" {
+  ann = Bid { member: "Ann", values: Map.of_pairs([("Loft", Amount(900))]) }
+  plan = divide(Suite { rent: 800, rooms: ["Loft"] }, [ann])
+  expect letter(explanation.explain(plan, ann)).ends_with("less its rent.\n")
+}
