@@ -1,0 +1,1 @@
+{ "rent": 4200, "rooms": ["Corner", "Garden", "Loft", "Street", "Nook"] }
