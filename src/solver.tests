@@ -87,9 +87,32 @@ test "a rounded split is no worse than any exact one" (
   figures: [Figures; 5],
   rent: Rent,
 ) {
-  members = group(size, figures)
+  expect_no_better_split(group(size, figures), rent, spread: 5)
+}
+
+// Ties between assignments are rare in the tests above. Here each room is worth 0 or 2 to a member,
+// and each limit is 0, 1 or 2, so they're common.
+test "every small group of three does as well as a search of all splits" {
+  set_time_limit(120s)
+  for pattern in 0..512 {
+    for limits in 0..27 {
+      members = List.filled_by(
+        3,
+        at => member(
+          "{at}",
+          List.filled_by(3, room => Cents(((pattern >> (at * 3 + room)) & 1) * 2)),
+          limit: Cents(limits / 3.pow(at) % 3),
+        ),
+      )
+
+      expect_no_better_split(members, 3, spread: 2)
+    }
+  }
+}
+
+fn expect_no_better_split(members: [Member], rent: Cents, spread: Int) {
   Split { tenants, rents } = fairest_split(members, rent)
-  if best_outcome(members, rent, 5) is some(best) {
+  if best_outcome(members, rent, spread) is some(best) {
     expect most_overrun(tenants, rents) <= best.overrun
     if best.overrun == 0 { expect least_gain(tenants, rents) >= best.least_gain }
   }

@@ -1,0 +1,48 @@
+#!/usr/bin/env python3
+# Runs the built program on 200 members, and checks the printed report against their bids.
+import json
+import os
+import random
+import subprocess
+from decimal import Decimal
+
+SIZE = 200
+MOST = 10**12
+ROOMS = [f"room{number}" for number in range(SIZE)]
+
+
+def check(rent, bids, are_limits_met):
+    files = {"suite": {"rent": rent, "rooms": ROOMS}, **{bid["member"]: bid for bid in bids}}
+    for name, contents in files.items():
+        with open(name, "w") as file:
+            json.dump(contents, file)
+
+    report = subprocess.check_output([os.environ["PROGRAM"], *files], text=True, timeout=60)
+    rows = [line.split() for line in report.splitlines()[1 : SIZE + 1]]
+    rents = {room: Decimal(amount.replace(",", "")) for room, _, amount in rows}
+    room_of = {member: room for room, member, _ in rows}
+
+    assert list(rents) == ROOMS and len(room_of) == SIZE
+    assert sum(rents.values()) == rent
+    for bid in bids:
+        gains = {room: value - rents[room] for room, value in bid["values"].items()}
+        assert max(gains.values()) - gains[room_of[bid["member"]]] <= Decimal("0.01")
+
+    assert all(rents[room_of[bid["member"]]] <= bid["limit"] for bid in bids) == are_limits_met
+    assert ("can't all be met" not in report) == are_limits_met
+
+
+def bids_of(value, limits):
+    return [
+        {"member": f"member{at}", "values": dict(zip(ROOMS, map(value, range(SIZE)))), "limit": limit}
+        for at, limit in enumerate(limits)
+    ]
+
+
+rng = random.Random(1)
+check(MOST, bids_of(lambda _: rng.randint(0, MOST), [MOST] * SIZE), True)
+check(MOST, bids_of(lambda _: rng.randint(0, MOST), [0] * SIZE), False)
+
+# Every assignment ties, which is the slowest case, and only one of them meets the limits.
+prices = [500 + room for room in range(SIZE)]
+check(sum(prices), bids_of(lambda room: prices[room], rng.sample(prices, SIZE)), True)
