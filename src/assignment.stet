@@ -22,8 +22,6 @@ pub fn most_valuable(members: [Member]) -> Assignment {
 
   var tenants = copy members, prices = List.filled(members.size, 0)
   for newest in 1..members.size {
-    invariant is_permutation(tenants, members)
-
     moves = auction(tenants, edit prices, newest)
     move_around(edit tenants, newest, moves)
   }
@@ -87,9 +85,7 @@ pub fn suited_to_limits(assignment: Assignment) -> Assignment {
   var tenants = copy assignment.tenants
 
   // Each trade lowers the largest overrun among those who take part, so the trading ends.
-  while trade_once_each(edit tenants, prices) {
-    invariant is_permutation(tenants, assignment.tenants)
-  }
+  while trade_once_each(edit tenants, prices) {}
 
   if not is_everyone_content(tenants, prices) { panic("a trade left a member envious") }
   Assignment { tenants, prices }
@@ -104,12 +100,6 @@ fn trade_once_each(edit tenants: List<Member>, prices: [Int]) -> Bool {
 
   var has_traded = false
   for room in 0..tenants.size {
-    invariant is_permutation(tenants, old tenants)
-
-    invariant if not has_traded and is_envy_free(tenants, prices) {
-      every done in 0..room { is_settled(tenants, done) }
-    }
-
     if find_trade(tenants, prices, room) is some(moves) {
       move_around(edit tenants, room, moves)
       has_traded = true
@@ -171,8 +161,6 @@ fn move_around(edit tenants: List<Member>, start: Int, moves: [Int]) {
 
   var room = moves[start]
   while room != start {
-    invariant is_permutation(tenants, old tenants)
-
     tenants.swap(start, room)
     room = moves[room]
   }

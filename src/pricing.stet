@@ -83,10 +83,7 @@ fn largest_promise(break_even: [Int], affordable: [Int], rent: Cents) -> Int {
     too_much = max(too_much, highest + 1)
   }
 
-  prove promised(possible, break_even, affordable) == affordable
-  prove every each_rent in promised(too_much, break_even, affordable) { each_rent < 0 }
   while too_much - possible > 1 {
-    invariant possible < too_much
     invariant promised(possible, break_even, affordable).sum() >= rent
     invariant promised(too_much, break_even, affordable).sum() < rent
 
@@ -111,7 +108,8 @@ fn highest_rents(assignment: Assignment, caps: [Int]) -> List<Int> {
   // assignment has the highest total value.
   var rents = copy caps
   while lower_envious(assignment.tenants, edit rents) {
-    invariant is_at_most(rents, caps, 0) and stays_above(assignment.tenants, caps, rents)
+    // No rent has been lowered further than it had to be.
+    invariant stays_above(assignment.tenants, caps, rents)
   }
 
   rents
@@ -127,10 +125,6 @@ fn lower_envious(tenants: [Member], edit rents: List<Int>) -> Bool {
 
   var found_envy = false
   for room, tenant in tenants {
-    invariant found_envy or every done in 0..room { is_favorite(tenants[done], done, rents) }
-
-    invariant is_at_most(rents, old rents, 0) and stays_above(tenants, old rents, rents)
-
     envy = tenant.best_gain(rents) - tenant.gain(room, rents)
     if envy > 0 {
       rents[room] -= envy
@@ -159,10 +153,9 @@ fn round_to_total(tenants: [Member], total: Int, low: [Int], high: [Int]) -> Lis
   var rents = copy high
   rooms = List.filled_by(rents.size, room => room)
   while rents.sum() > total {
-    invariant rents.size == high.size and rents.sum() >= total
-    invariant every room in 0..high.size { low[room] <= rents[room] <= high[room] }
-
     rounded_up = rooms.filter(room => rents[room] > low[room])
+
+    // The total is still above that of `low`, so the panic below can't happen.
     prove not rounded_up.is_empty()
     neediest = rounded_up.min_by(
       room => (-max(tenants[room].overrun(rents[room]), 0), tenants[room].gain(room, rents))

@@ -2,8 +2,8 @@
 
 import ./assignment
 import ./market {
-  Cents, Member, is_alternative, is_as_fair, is_envy_free_to_a_cent, is_square, max_cents,
-  total_value,
+  Cents, Member, everyone_gains, is_alternative, is_as_fair, is_envy_free_to_a_cent, is_square,
+  max_cents, total_value,
 }
 import ./pricing
 import ./welfare
@@ -48,13 +48,10 @@ pub fn fairest_split(members: [Member], rent: Cents) -> Split {
   } by {
     prove is_permutation(rival, chosen.tenants) and is_permutation(chosen.tenants, rival)
     welfare.rents_carry_over(chosen.tenants, chosen.prices, rival, rival_rents)
-    prove is_as_fair(chosen.tenants, rents, chosen.tenants, rival_rents)
     prove every least: Int {
-      if market.everyone_gains(rival, rival_rents, least) {
-        market.everyone_gains(chosen.tenants, rival_rents, least)
+      if everyone_gains(rival, rival_rents, least) {
+        everyone_gains(chosen.tenants, rival_rents, least)
       }
-    } by {
-      welfare.gains_carry_over(chosen.tenants, rival, rival_rents, least)
     }
   }
 

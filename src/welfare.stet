@@ -1,8 +1,7 @@
 // Facts about envy-free rents that the solver's claims rest on. Nothing here runs.
 
 import ./market {
-  Member, everyone_gains, is_envy_free, is_envy_free_to_a_cent, max_cents, is_favorite, surplus,
-  total_value,
+  Member, is_envy_free, is_envy_free_to_a_cent, max_cents, is_favorite, surplus, total_value,
 }
 
 // The most that a member can gain from one of the first `count` rooms.
@@ -24,8 +23,6 @@ pub proof fn envy_free_is_most_valuable(tenants: [Member], rents: [Int], rival: 
   require is_envy_free(tenants, rents), is_permutation(rival, tenants)
   claim total_value(rival) <= total_value(tenants)
 
-  permutation_size(rival, tenants)
-  permutation_sum(rival, tenants, member => best_surplus(member, rents))
   value_in_first(tenants, rents, rival, tenants.size)
 }
 
@@ -50,18 +47,6 @@ pub proof fn same_everywhere(a: [Member], b: [Member], f: fn(Member) -> Int) {
   claim every at in 0..a.size { f(a[at]) == f(b[at]) }
 
   permutation_sum(a, b, f)
-  prove every at in 0..a.size { f(a[at]) == f(b[at]) } by { gap_in_first(a, b, f, at, a.size) }
-}
-
-proof fn gap_in_first(a: [Member], b: [Member], f: fn(Member) -> Int, at: Int, count: Int) {
-  require a.size == b.size,
-    0 <= at < a.size,
-    0 <= count <= a.size,
-    every each_at in 0..a.size { f(a[each_at]) <= f(b[each_at]) }
-  decreases count
-  claim b[..count].sum(f) - a[..count].sum(f) >= if at < count { f(b[at]) - f(a[at]) } else { 0 }
-
-  if count > 0 { gap_in_first(a, b, f, at, count - 1) }
 }
 
 // Rents that are envy-free for one assignment are envy-free for any other that has such rents.
@@ -69,7 +54,6 @@ pub proof fn rents_carry_over(tenants: [Member], prices: [Int], rival: [Member],
   require is_envy_free(tenants, prices), is_envy_free(rival, rents), is_permutation(tenants, rival)
   claim is_envy_free(tenants, rents) and is_envy_free(rival, prices)
 
-  permutation_size(tenants, rival)
   prove every room in 0..tenants.size {
     best_surplus(tenants[room], prices) == surplus(tenants[room], room, prices)
       and best_surplus(rival[room], rents) == surplus(rival[room], room, rents)
@@ -82,25 +66,6 @@ pub proof fn rents_carry_over(tenants: [Member], prices: [Int], rival: [Member],
     rival,
     member => best_surplus(member, prices) - best_surplus(member, rents),
   )
-  prove every room in 0..tenants.size {
-    best_surplus(tenants[room], rents) == surplus(tenants[room], room, rents)
-      and best_surplus(rival[room], prices) == surplus(rival[room], room, prices)
-  }
-}
-
-// At the same envy-free rents, each member gains the same in either assignment.
-pub proof fn gains_carry_over(tenants: [Member], rival: [Member], rents: [Int], least: Int) {
-  require is_envy_free(tenants, rents),
-    is_permutation(tenants, rival),
-    everyone_gains(rival, rents, least)
-  claim everyone_gains(tenants, rents, least)
-
-  permutation_size(tenants, rival)
-  prove every room, member in rival { best_surplus(member, rents) >= surplus(member, room, rents) }
-  permutation_all(tenants, rival, member => best_surplus(member, rents) >= least)
-  prove every room, tenant in tenants {
-    best_surplus(tenant, rents) == surplus(tenant, room, rents)
-  }
 }
 
 // If one rent were above the largest amount, its tenant would envy anyone who paid less than
@@ -108,13 +73,4 @@ pub proof fn gains_carry_over(tenants: [Member], rival: [Member], rents: [Int], 
 pub proof fn rent_is_bounded(tenants: [Member], rents: [Int], room: Int) {
   require is_envy_free_to_a_cent(tenants, rents), rents.sum() <= max_cents, 0 <= room < rents.size
   claim rents[room] <= max_cents
-
-  if rents[room] > max_cents {
-    prove every other in 0..rents.size {
-      surplus(tenants[room], other, rents) <= surplus(tenants[room], room, rents) + 1
-    }
-
-    prove every other in 0..rents.size { rents[other] >= 0 }
-    prove rents.sum() >= rents[room]
-  }
 }

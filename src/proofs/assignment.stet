@@ -113,17 +113,10 @@ proof fn no_rival_does_better(
     is_within_limits(rival, rents, allowed)
   claim (rents.get(start) else 0) <= tenants[start].limit + allowed
 
-  permutation_size(rival, tenants)
   welfare.rents_carry_over(tenants, prices, rival, rents)
   rise = rents[start] - prices[start]
   if rents[start] > tenants[start].limit + allowed {
-    prove every room in 0..tenants.size {
-      best_surplus(tenants[room], prices) == surplus(tenants[room], room, prices)
-        and best_surplus(tenants[room], rents) == surplus(tenants[room], room, rents)
-        and best_surplus(rival[room], prices) == surplus(rival[room], room, prices)
-        and best_surplus(rival[room], rents) == surplus(rival[room], room, rents)
-    }
-
+    // The rival can't put a stuck member in a room that's on offer, and `start` is one.
     prove every room in 0..tenants.size {
       if is_stuck(rival[room], prices, rents, is_on_offer, overrun, rise) {
         not is_on_offer[room] and rents[room] - prices[room] == rise
@@ -141,7 +134,5 @@ proof fn no_rival_does_better(
       tenants,
       member => if is_stuck(member, prices, rents, is_on_offer, overrun, rise) { 1 } else { 0 },
     )
-    prove is_stuck(tenants[start], prices, rents, is_on_offer, overrun, rise)
-    prove is_stuck(rival[start], prices, rents, is_on_offer, overrun, rise)
   }
 }

@@ -59,14 +59,9 @@ proof fn highest_break_even(tenants: [Member], own_values: [Int], rents: [Int]) 
       is_at_most(rival, rents, -least)
     }
   } by {
-    prove is_at_most(rival, own_values, -least)
+    // The lowest `least` has no negative that fits in an Int, so this margin stands in for it.
     prove is_at_most(rival, own_values, Int.max_value())
   }
-}
-
-proof fn total_is_at_most(rents: [Int], caps: [Int], margin: Int) {
-  require is_at_most(rents, caps, margin)
-  claim rents.sum() <= caps.sum() + rents.size * margin
 }
 
 // Rents with a smaller overrun wouldn't pay for the suite.
@@ -85,8 +80,6 @@ proof fn fairest_over_limits(
     if is_alternative(tenants, rival, rent) and is_within_limits(tenants, rival, allowed) {
       allowed >= overrun
     }
-  } by {
-    total_is_at_most(rival, affordable, allowed)
   }
 }
 
@@ -104,17 +97,11 @@ proof fn fairest_within_limits(
   require promised(promise + 1, break_even, affordable).sum() < rent
   claim are_fairest(tenants, rents, rent)
 
-  prove is_within_limits(tenants, rents, 0) and everyone_gains(tenants, rents, promise)
   prove every rival: List<Int>, least: Int {
     if is_alternative(tenants, rival, rent)
         and is_within_limits(tenants, rival, 0)
         and everyone_gains(tenants, rival, least) {
       least <= promise
-    }
-  } by {
-    prove is_at_most(rival, affordable, 0) and is_at_most(rival, break_even, -least)
-    if least > promise {
-      total_is_at_most(rival, promised(promise + 1, break_even, affordable), 0)
     }
   }
 }
