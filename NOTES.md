@@ -21,3 +21,19 @@
    report says so.
 6. My explanation uses only my own figures and the shared report, and that report shows nobody's
    figures.
+
+## Other rules
+- A suite can have any number of rooms, and needs exactly one member for each.
+- A bid has to value every room, by its exact name, and no others.
+- A rent, a value or a limit is from 0 to a trillion, in whole cents. The ceiling keeps the solver's
+  sums inside 64 bits.
+- A field that's unknown or repeated is refused, so that a misspelled "limit" isn't ignored.
+- Two rooms, or two members, can't have names that differ only in case or in the spaces around them.
+- Envy ignores limits: a member can envy a room that they couldn't afford.
+- Among assignments of the same total value, one that best suits the limits is chosen. Any tie that's
+  left depends on the members' names and the order of the rooms, and never on the order of the bids.
+- Where exact rents have fractions of a cent, each is rounded up or down. Those who would be over
+  their limit are rounded down first, and then those who are worst off.
+- The report doesn't say whose limit wasn't met, or by how much. That member's explanation does.
+- A rent may be more than the room is worth to its member, whose explanation then says so.
+- The library refuses to explain a plan with a bid that it isn't fair by, such as one changed since.
