@@ -8,12 +8,23 @@ pub data Choice { room: Name, worth: Amount, rent: Money }
 
 pub fn Choice.gain(self) -> Money { @worth - @rent }
 
-pub data Explanation {
-  member: Name,
-  own: Choice,
-  others: List<Choice>,  // The best for this member comes first.
-  limit: Amount?,
+pub type Explanation {
+  pub readonly member: Name,
+  pub readonly own: Choice,
+  pub readonly others: List<Choice>,
+  pub readonly limit: Amount?,
 }
+  // The other rooms are in order, with the best for this member first.
+  claim every later in 0..@others.size {
+    every earlier in 0..later {
+      cents_gained(@others[earlier]) >= cents_gained(@others[later])
+    }
+  }
+
+  // None of them beats the member's own by more than a cent.
+  claim every other in @others { cents_gained(other) <= cents_gained(@own) + 1 }
+
+Explanation is Equal
 
 // Fails if the plan isn't fair by this bid, which happens if the bid has changed since the plan was
 // made.
@@ -28,7 +39,17 @@ pub fn explain(plan: Plan, bid: Bid) -> Explanation fails Problem uses nothing {
   }
 
   claim if succeeds {
-    any share in plan.shares { share.member == bid.member and share.room == result.own.room }
+    result.member == bid.member and any share in plan.shares {
+      share.member == bid.member and share.room == result.own.room and share.rent == result.own.rent
+    }
+  }
+
+  // Each of the plan's rooms is there once, at its rent.
+  claim if succeeds {
+    is_permutation(
+      ([result.own] + result.others).map(choice => (choice.room, choice.rent)),
+      plan.shares.map(share => (share.room, share.rent)),
+    )
   }
 
   own_at = plan.shares.find_where(share => share.member == bid.member)
@@ -39,8 +60,13 @@ pub fn explain(plan: Plan, bid: Bid) -> Explanation fails Problem uses nothing {
     rent: share.rent,
   })
 
+  spec all = others
+  prove all.map(choice => (choice.room, choice.rent))
+    == plan.shares.map(share => (share.room, share.rent))
   own = others.remove(own_at)
   others.sort_by(choice => -choice.gain().units)
+  prove is_permutation([own] + others, all)
+  proof permutation_map([own] + others, all, choice => (choice.room, choice.rent))
 
   is_envious = others.any(other => other.gain() > own.gain() + 0.01)
   is_over_limit = bid.limit is some(limit) and own.rent > limit
@@ -48,6 +74,8 @@ pub fn explain(plan: Plan, bid: Bid) -> Explanation fails Problem uses nothing {
 
   Explanation { member: bid.member, own, others, limit: bid.limit }
 }
+
+pub spec fn cents_gained(choice: Choice) -> Int { choice.worth.units - choice.rent.units }
 
 spec fn is_from(choice: Choice, plan: Plan, bid: Bid) -> Bool {
   bid.values.get(choice.room) == choice.worth

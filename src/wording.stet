@@ -1,7 +1,7 @@
 // Puts a plan and an explanation into words.
 
 import unicode
-import ./explanation { Choice, Explanation }
+import ./explanation { Choice, Explanation, cents_gained }
 import ./fair_rent { Money, Plan }
 
 // The report for the whole group. It doesn't say who set a limit, or whose limit wasn't met.
@@ -27,6 +27,14 @@ pub fn report(plan: Plan) -> Text {
 
 // The letter for one member. It shows their values and their limit, so it's for them alone.
 pub fn letter(explanation: Explanation) -> Text {
+  // The member's room is compared with the best of the others, if there are any.
+  claim explanation.others.is_empty() or comparison called
+  claim before comparison(room, rival) {
+    room == explanation.own
+      and explanation.others.has(rival)
+      and every other in explanation.others { cents_gained(other) <= cents_gained(rival) }
+  }
+
   own = explanation.own
   var rows: List<List<Text>> = [
     ["Room", "Worth to you", "Rent", "Your gain"],

@@ -1,5 +1,9 @@
+import json
 import ./fair_rent { Amount, Bid, Suite, divide }
 import ./samples { bid, two_rooms }
+
+const example_suite: [u8] = embed "../example/suite.json"
+const example_bids = embed "../example/bids/"
 
 fn letter_to(reader: Bid, other: Bid, rent: Amount = 1000) -> Text {
   letter(explanation.explain(divide(two_rooms(rent), [reader, other]), reader))
@@ -74,4 +78,26 @@ test "a lone member has nothing to compare with" {
   ann = Bid { member: "Ann", values: Map.of_pairs([("Loft", Amount(900))]) }
   plan = divide(Suite { rent: 800, rooms: ["Loft"] }, [ann])
   expect letter(explanation.explain(plan, ann)).ends_with("less its rent.\n")
+}
+
+test "a letter lists the other rooms from best to worst, and compares with the best" {
+  // These are the files in example/, and this is the letter in README.md.
+  suite = json.decode_strict<Suite>(example_suite)
+  bids = example_bids.map(((_, contents)) => json.decode_strict<Bid>(contents))
+  eli = bids.first_where(one => one.member == "Eli") else panic("Eli has a bid")
+  expect letter(explanation.explain(divide(suite, bids), eli)) == """
+    Eli, you have Nook for 600.00 a month.
+
+    Room          Worth to you      Rent  Your gain
+    Nook (yours)        800.00    600.00     200.00
+    Garden              900.00    887.50      12.50
+    Street              700.00    737.50     -37.50
+    Corner            1,000.00  1,087.50     -87.50
+    Loft                800.00    887.50     -87.50
+
+    Your gain is what a room is worth to you, less its rent.
+    Your room is your best deal, by 187.50 over Garden.
+    Your rent is within your limit of 600.00.
+
+    """
 }
