@@ -57,6 +57,9 @@ Problem is Shown {
 
 // Assigns the rooms and sets their rents. The order of the bids makes no difference.
 pub fn divide(suite: Suite, bids: [Bid]) -> Plan fails Problem uses nothing {
+  // Bids are refused only if they don't fit the suite.
+  claim succeeds == are_valid(suite, bids)
+
   // Each room has one share, and each member has one of those.
   claim if succeeds {
     result.shares.size == suite.rooms.size == bids.size
@@ -126,6 +129,7 @@ pub fn Bid.value_of(self, room: Str) -> Amount fails Problem {
 }
 
 fn Bid.to_member(self, rooms: [Name]) -> Member fails Problem {
+  claim succeeds == values_exactly(self, rooms)
   claim if succeeds { stands_for(result, self, rooms) }
 
   for room, _ in @values {
@@ -141,6 +145,7 @@ fn Bid.to_member(self, rooms: [Name]) -> Member fails Problem {
 
 // Names that differ only in case or in the spaces around them would be mixed up in a report.
 fn first_repeat(names: [Name]) -> Text? {
+  claim (result is none) == names.all_distinct(name => unicode.name_key(name))
   claim if result is none { names.all_distinct(name => name) }
 
   var seen = Set<Text>()
@@ -153,6 +158,20 @@ fn first_repeat(names: [Name]) -> Text? {
 
 fn is_printable_name(name: Str) -> Bool {
   not unicode.trim(name).is_empty() and not name.char_list().any(char => char.is_unsafe_to_print())
+}
+
+// There's one member for each room, no two names are alike, and each bid values just those rooms.
+pub spec fn are_valid(suite: Suite, bids: [Bid]) -> Bool {
+  bids.size == suite.rooms.size > 0
+    and suite.rooms.all_distinct(room => unicode.name_key(room))
+    and bids.all_distinct(bid => unicode.name_key(bid.member))
+    and every bid in bids { values_exactly(bid, suite.rooms) }
+}
+
+spec fn values_exactly(bid: Bid, rooms: [Name]) -> Bool {
+  (every room in rooms { bid.values.has(room) }) and every valued, _ in bid.values {
+    any room in rooms { room == valued }
+  }
 }
 
 // In cents, what a room is worth to a member less its rent.
