@@ -1,10 +1,10 @@
 // Shows one member why their room and rent are fair. It's made from the shared plan and that
 // member's bid, so nobody else's figures can get into it.
 
-import ./fair_rent { Amount, Bid, Money, Name, Plan, Problem }
+import ./fair_rent { Amount, Bid, Money, Name, Plan, Problem, Rent }
 
 // A room at its rent, as one member sees it.
-pub data Choice { room: Name, worth: Amount, rent: Money }
+pub data Choice { room: Name, worth: Amount, rent: Rent }
 
 pub fn Choice.gain(self) -> Money { @worth - @rent }
 
@@ -29,6 +29,9 @@ Explanation is Equal
 // Fails if the plan isn't fair by this bid, which happens if the bid has changed since the plan was
 // made.
 pub fn explain(plan: Plan, bid: Bid) -> Explanation fails Problem uses nothing {
+  claim never panics
+  claim terminates
+
   // Each worth is this member's own figure for that room, and each rent is the plan's.
   claim if succeeds {
     is_from(result.own, plan, bid) and every other in result.others { is_from(other, plan, bid) }

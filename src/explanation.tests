@@ -26,6 +26,21 @@ test "a bid that the plan isn't fair by is refused" {
   expect explain(sample_plan(), bid("Ann", 700, 300, limit: 549.99)) fails :bid_not_in_plan("Ann")
 }
 
+test "a plan can't hold a rent that would overflow a gain" {
+  expect Rent.of(Money.units(Int.min_value())) is none
+
+  most: Amount = 1_000_000_000_000
+  plan = Plan {
+    shares: [
+      Share { room: "Window", member: "Ann", rent: -1_000_000_000_000 },
+      Share { room: "Nook", member: "Bo", rent: 1_000_000_000_000 },
+    ],
+    are_limits_met: true,
+  }
+
+  expect explain(plan, bid("Ann", most, 0)).own.gain() == 2_000_000_000_000
+}
+
 test "every member of a plan gets an explanation" (values: [u8; 4], limits: [u8?; 2], rent: u8) {
   bids = [
     bid("Ann", cents(values[0]), cents(values[1]), limits[0].map(cents)),

@@ -11,6 +11,9 @@ pub type Money = Decimal(2)
 // An amount that a person states, which is at most a trillion.
 pub type Amount = Money where 0 <= it <= 1_000_000_000_000
 
+// A room's rent is negative if the others pay its member to take it.
+pub type Rent = Money where -1_000_000_000_000 <= it <= 1_000_000_000_000
+
 pub type Name = Text where is_printable_name(it), "can't be blank or have control characters"
 
 pub data Suite is Json { rent: Amount, rooms: List<Name> }
@@ -28,8 +31,7 @@ pub data Plan {
   are_limits_met: Bool,  // If not, no envy-free rents meet them all, and these come closest.
 }
 
-// The rent is negative if the others pay this member to take the room.
-pub data Share { room: Name, member: Name, rent: Money }
+pub data Share { room: Name, member: Name, rent: Rent }
 
 pub type Problem =
   | no_rooms
@@ -117,7 +119,7 @@ pub fn divide(suite: Suite, bids: [Bid]) -> Plan fails Problem uses nothing {
     shares: List.filled_by(suite.rooms.size, at => Share {
       room: suite.rooms[at],
       member: Name(split.tenants[at].name),
-      rent: Money.units(split.rents[at]),
+      rent: Rent(Money.units(split.rents[at])),
     }),
     are_limits_met: every room, tenant in split.tenants { tenant.overrun(split.rents[room]) <= 0 },
   }

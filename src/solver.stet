@@ -23,8 +23,8 @@ pub fn fairest_split(members: [Member], rent: Cents) -> Split {
   claim result.rents.sum() == rent
   claim is_envy_free_to_a_cent(result.tenants, result.rents)
 
-  // So a member who sets no limit is never over it.
-  claim every room_rent in result.rents { room_rent <= max_cents }
+  // So each rent fits in a plan, and a member who sets no limit is never over it.
+  claim every room_rent in result.rents { -max_cents <= room_rent <= max_cents }
 
   // No envy-free split does better on the limits or for the worst-off member, with any assignment.
   claim every rival: List<Member>, rival_rents: List<Int> {
@@ -55,7 +55,7 @@ pub fn fairest_split(members: [Member], rent: Cents) -> Split {
     }
   }
 
-  prove every room in 0..rents.size { rents[room] <= max_cents } by {
+  prove every room in 0..rents.size { -max_cents <= rents[room] <= max_cents } by {
     welfare.rent_is_bounded(chosen.tenants, rents, room)
   }
 

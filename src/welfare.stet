@@ -69,8 +69,9 @@ pub proof fn rents_carry_over(tenants: [Member], prices: [Int], rival: [Member],
 }
 
 // If one rent were above the largest amount, its tenant would envy anyone who paid less than
-// nothing.
+// nothing. If one were below minus that amount, anyone who paid something would envy its tenant.
 pub proof fn rent_is_bounded(tenants: [Member], rents: [Int], room: Int) {
-  require is_envy_free_to_a_cent(tenants, rents), rents.sum() <= max_cents, 0 <= room < rents.size
-  claim rents[room] <= max_cents
+  require is_envy_free_to_a_cent(tenants, rents), 0 <= rents.sum() <= max_cents
+  require 0 <= room < rents.size
+  claim -max_cents <= rents[room] <= max_cents
 }
