@@ -1,7 +1,7 @@
 // Shows one member why their room and rent are fair. It's made from the shared plan and that
 // member's bid, so nobody else's figures can get into it.
 
-import ./fair_rent { Amount, Bid, Money, Name, Plan, Problem, Rent }
+import ./fair_rent { Amount, Bid, Money, Name, Plan, Problem, Rent, Suite, divide, gain_from }
 
 // A room at its rent, as one member sees it.
 pub data Choice { room: Name, worth: Amount, rent: Rent }
@@ -31,6 +31,7 @@ Explanation is Equal
 pub fn explain(plan: Plan, bid: Bid) -> Explanation fails Problem uses nothing {
   claim never panics
   claim terminates
+  claim succeeds == is_fair_by(plan, bid)
 
   // Each worth is this member's own figure for that room, and each rent is the plan's.
   claim if succeeds {
@@ -76,6 +77,23 @@ pub fn explain(plan: Plan, bid: Bid) -> Explanation fails Problem uses nothing {
   if is_envious or (is_over_limit and plan.are_limits_met) { fail :bid_not_in_plan(bid.member) }
 
   Explanation { member: bid.member, own, others, limit: bid.limit }
+}
+
+// Everyone whose bid a plan was made from gets an explanation of it.
+pub proof fn every_member_gets_an_explanation(suite: Suite, bids: [Bid]) {
+  claim if divide(suite, bids) returns plan {
+    every bid in bids { explain(plan, bid) succeeds }
+  }
+}
+
+// The member has a room in the plan, values every room, and envies nobody by more than a cent. If
+// the plan says that the limits are met, theirs is.
+spec fn is_fair_by(plan: Plan, bid: Bid) -> Bool {
+  own = plan.shares.first_where(share => share.member == bid.member) else return false
+  is_over_limit = bid.limit is some(limit) and own.rent > limit
+  not (is_over_limit and plan.are_limits_met) and every other in plan.shares {
+    bid.values.has(other.room) and gain_from(bid, other) <= gain_from(bid, own) + 1
+  }
 }
 
 pub spec fn cents_gained(choice: Choice) -> Int { choice.worth.units - choice.rent.units }

@@ -177,7 +177,9 @@ spec fn values_exactly(bid: Bid, rooms: [Name]) -> Bool {
 }
 
 // In cents, what a room is worth to a member less its rent.
-spec fn gain_from(bid: Bid, share: Share) -> Int { cents_for(bid, share.room) - share.rent.units }
+pub spec fn gain_from(bid: Bid, share: Share) -> Int {
+  cents_for(bid, share.room) - share.rent.units
+}
 
 spec fn cents_for(bid: Bid, room: Str) -> Int {
   if bid.values.get(room) is some(value) { value.units } else { 0 }
