@@ -1,6 +1,8 @@
 // The library's entry point. `divide` turns a suite and its members' private bids into a plan that
 // all of them may see.
 
+part terms, proofs/fair_rent
+
 import json { Json }
 import unicode
 import ./market { Cents, Member, max_cents }
@@ -63,28 +65,14 @@ pub fn divide(suite: Suite, bids: [Bid]) -> Plan fails Problem uses nothing {
   claim succeeds == are_valid(suite, bids)
 
   // Each room has one share, and each member has one of those.
-  claim if succeeds {
-    result.shares.size == suite.rooms.size == bids.size
-      and (every at, share in result.shares { share.room == suite.rooms[at] })
-      and every bid in bids {
-        any share in result.shares { share.member == bid.member }
-      }
-  }
+  claim if succeeds { is_allotment(result.shares, suite, bids) }
 
   claim if succeeds {
     result.shares.sum(share => share.rent.units) == suite.rent.units
   }
 
   // By their own bid, nobody prefers another room by more than a cent.
-  claim if succeeds {
-    every bid in bids {
-      every own in result.shares {
-        if own.member == bid.member {
-          every other in result.shares { gain_from(bid, other) <= gain_from(bid, own) + 1 }
-        }
-      }
-    }
-  }
+  claim if succeeds { has_envy_at_most(result.shares, bids, 1) }
 
   // The plan says that the limits are met exactly when they are.
   claim if succeeds {
@@ -92,6 +80,32 @@ pub fn divide(suite: Suite, bids: [Bid]) -> Plan fails Problem uses nothing {
       every share in result.shares {
         if share.member == bid.member and bid.limit is some(limit) { share.rent <= limit }
       }
+    }
+  }
+
+  // No other way to hand out the rooms has a higher total value.
+  claim if succeeds {
+    every rival: List<Share> {
+      if is_allotment(rival, suite, bids) {
+        total_worth(rival, bids) <= total_worth(result.shares, bids)
+      }
+    }
+  }
+
+  // The limits are met if any envy-free split meets them.
+  claim if succeeds {
+    every rival: List<Share> {
+      if is_alternative(rival, suite, bids) and is_within_limits(rival, bids, 0) {
+        result.are_limits_met
+      }
+    }
+  }
+
+  // No envy-free split goes less far over the limits, or does more for the worst-off member within
+  // them.
+  claim if succeeds {
+    every rival: List<Share> {
+      if is_alternative(rival, suite, bids) { is_as_fair(result.shares, rival, bids) }
     }
   }
 
@@ -115,7 +129,7 @@ pub fn divide(suite: Suite, bids: [Bid]) -> Plan fails Problem uses nothing {
     }
   }
 
-  Plan {
+  plan = Plan {
     shares: List.filled_by(suite.rooms.size, at => Share {
       room: suite.rooms[at],
       member: Name(split.tenants[at].name),
@@ -123,6 +137,22 @@ pub fn divide(suite: Suite, bids: [Bid]) -> Plan fails Problem uses nothing {
     }),
     are_limits_met: every room, tenant in split.tenants { tenant.overrun(split.rents[room]) <= 0 },
   }
+
+  prove all_stand_for(split.tenants, bids, suite.rooms)
+  prove is_same_split(plan.shares, suite.rooms, split.tenants, split.rents)
+  proof terms_agree(bids, suite.rooms, plan.shares, split.tenants, split.rents)
+  prove market.is_most_valuable(split.tenants)
+  prove market.is_fairest(split.tenants, split.rents, suite.rent.units)
+  prove every rival: List<Share> {
+    if is_allotment(rival, suite, bids) {
+      total_worth(rival, bids) <= total_worth(plan.shares, bids)
+        and if is_alternative(rival, suite, bids) { is_as_fair(plan.shares, rival, bids) }
+    }
+  } by {
+    no_rival_does_better(suite, bids, plan.shares, split.tenants, split.rents, rival)
+  }
+
+  plan
 }
 
 // What this member says that a room is worth.
@@ -160,34 +190,4 @@ fn first_repeat(names: [Name]) -> Text? {
 
 fn is_printable_name(name: Str) -> Bool {
   not unicode.trim(name).is_empty() and not name.char_list().any(char => char.is_unsafe_to_print())
-}
-
-// There's one member for each room, no two names are alike, and each bid values just those rooms.
-pub spec fn are_valid(suite: Suite, bids: [Bid]) -> Bool {
-  bids.size == suite.rooms.size > 0
-    and suite.rooms.all_distinct(room => unicode.name_key(room))
-    and bids.all_distinct(bid => unicode.name_key(bid.member))
-    and every bid in bids { values_exactly(bid, suite.rooms) }
-}
-
-spec fn values_exactly(bid: Bid, rooms: [Name]) -> Bool {
-  (every room in rooms { bid.values.has(room) }) and every valued, _ in bid.values {
-    any room in rooms { room == valued }
-  }
-}
-
-// In cents, what a room is worth to a member less its rent.
-pub spec fn gain_from(bid: Bid, share: Share) -> Int {
-  cents_for(bid, share.room) - share.rent.units
-}
-
-spec fn cents_for(bid: Bid, room: Str) -> Int {
-  if bid.values.get(room) is some(value) { value.units } else { 0 }
-}
-
-spec fn stands_for(member: Member, bid: Bid, rooms: [Name]) -> Bool {
-  member.name == bid.member
-    and member.values.size == rooms.size
-    and member.limit == (if bid.limit is some(limit) { limit.units } else { max_cents })
-    and every at, room in rooms { member.values[at] == cents_for(bid, room) }
 }

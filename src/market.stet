@@ -104,3 +104,18 @@ pub spec fn is_as_fair(
       }
     }
 }
+
+pub spec fn is_most_valuable(tenants: [Member]) -> Bool {
+  every rival: List<Member> {
+    if is_permutation(rival, tenants) { total_value(rival) <= total_value(tenants) }
+  }
+}
+
+// No alternative is fairer, with any assignment.
+pub spec fn is_fairest(tenants: [Member], rents: [Int], rent: Int) -> Bool {
+  every rival: List<Member>, rival_rents: List<Int> {
+    if is_permutation(rival, tenants) and is_alternative(rival, rival_rents, rent) {
+      is_as_fair(tenants, rents, rival, rival_rents)
+    }
+  }
+}
