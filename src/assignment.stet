@@ -5,27 +5,41 @@
 
 part proofs/assignment
 
-import ./market { Member, is_envy_free, is_square, is_within_limits, surplus, total_value }
+import ./ring { Distances, Ring, is_linked, lead_to, move_around }
+import ./market {
+  are_within, is_favorite, max_cents, max_price, Member, is_envy_free, is_square, is_within_limits,
+  surplus, total_value,
+}
 import ./welfare { best_surplus }
 
 // An assignment, with prices at which nobody envies anybody. The prices don't add up to anything in
 // particular. They are the evidence that no assignment has a higher total value.
 pub type Assignment { pub readonly tenants: List<Member>, pub readonly prices: List<Int> }
   claim is_envy_free(@tenants, @prices)
+  claim is_square(@tenants) and are_within(@prices, max_cents)
 
 pub fn most_valuable(members: [Member]) -> Assignment {
-  require is_square(members)
+  require not members.is_empty(), is_square(members)
+  claim never panics
+  claim terminates
   claim is_permutation(result.tenants, members)
   claim every rival: List<Member> {
     if is_permutation(rival, members) { total_value(rival) <= total_value(result.tenants) }
   }
 
-  var tenants = copy members, prices = List.filled(members.size, 0)
+  var tenants = copy members, prices: List<Int> = [0]
   for newest in 1..members.size {
-    moves = auction(tenants, edit prices, newest)
-    move_around(edit tenants, newest, moves)
+    invariant is_permutation(tenants, members) and is_square(tenants)
+    invariant prices.size == newest and are_within(prices, max_cents)
+    invariant every room in 0..newest { is_favorite(tenants[room], room, prices) }
+
+    trade = auction(tenants, edit prices)
+    move_around(edit tenants, trade)
+    prove every room in 0..=newest { is_favorite(tenants[room], room, prices) }
+    prices = relative_to_first(prices)
   }
 
+  // This is proved never to panic. It stays for builds that skip the proofs.
   if not is_everyone_content(tenants, prices) { panic("the auction left a member envious") }
   prove every rival: List<Member> {
     if is_permutation(rival, members) { total_value(rival) <= total_value(tenants) }
@@ -36,12 +50,36 @@ pub fn most_valuable(members: [Member]) -> Assignment {
   Assignment { tenants, prices }
 }
 
-// Makes space for the member and the room at `newest`, given that there's no envy below that index.
-// The new room gets cheaper until a tenant would move there. That tenant's room is then on offer
-// too, and they get cheaper together, until the new member would take one. Returns where each would
-// move.
-fn auction(tenants: [Member], edit prices: List<Int>, newest: Int) -> List<Int> {
-  best_gains = List.filled_by(newest + 1, room => tenants[room].best_gain(prices[..newest]))
+// Only the differences between prices matter, and this keeps them from drifting toward an overflow.
+fn relative_to_first(prices: [Int]) -> List<Int> {
+  proved require are_within(prices, max_price)
+  claim never panics
+
+  prices.map(price => price - prices[0])
+}
+
+// Makes space for the first member and room that have no price yet, given that there's no envy
+// among the others. The new room gets cheaper until a tenant would move there. That tenant's room
+// is then on offer too, and they get cheaper together, until the new member would take one.
+fn auction(tenants: [Member], edit prices: List<Int>) -> Ring {
+  proved require 0 < prices.size < tenants.size
+    and is_square(tenants)
+    and are_within(prices, max_cents)
+  proved require every room in 0..prices.size { is_favorite(tenants[room], room, prices) }
+  claim never panics
+  claim terminates
+  claim result.start == old prices.size and result.moves.size == prices.size == old prices.size + 1
+  claim are_within(prices, max_price)
+
+  // Nobody who stays is envious, and nor is anybody who moves.
+  claim every room in 0..result.start { is_favorite(tenants[room], room, prices) }
+  claim every room, move in result.moves {
+    if is_linked(result.distances, room) { is_favorite(tenants[room], move, prices) }
+  }
+
+  newest = prices.size
+  best_gains = List.filled_by(newest + 1, room => tenants[room].best_gain(prices))
+  prices.push(0)
 
   // For the tenant of each room, the best room on offer, and what they'd lose by moving there.
   var moves = List.filled(newest + 1, newest)
@@ -49,15 +87,92 @@ fn auction(tenants: [Member], edit prices: List<Int>, newest: Int) -> List<Int> 
     List.filled_by(newest + 1, room => best_gains[room] - tenants[room].gain(newest, prices))
 
   var on_offer: List<Int> = [newest], undecided = List.filled_by(newest + 1, room => room)
+  spec var distances = ring.only_start(newest, newest + 1)
+  prove are_within(best_gains, 2 * max_cents)
   loop {
+    decreases undecided.size
+    invariant prices.size == losses.size == moves.size == newest + 1
+    invariant lead_to(newest, moves, distances)
+    invariant are_sorted_out(newest, on_offer, undecided, distances)
+    invariant are_within(prices, max_price)
+    invariant every room in 0..=newest { is_linked(distances, moves[room]) }
+    invariant every room in 0..newest {
+      if is_linked(distances, room) {
+        is_favorite(tenants[room], moves[room], prices) and is_favorite(tenants[room], room, prices)
+      } else {
+        surplus(tenants[room], room, prices) == best_gains[room]
+      }
+    }
+
+    invariant every room in undecided {
+      (on_offer.size == 1 or losses[room] >= 0)
+        and is_best_offer(
+          tenants[room],
+          prices,
+          distances,
+          best_gains[room],
+          moves[room],
+          losses[room],
+        )
+    }
+
     keenest = undecided.find_min_by(room => losses[room]) else panic("the new member is undecided")
+    prove every room in undecided { losses[undecided[keenest]] <= losses[room] }
     vacated = undecided.remove(keenest)
     discount = losses[vacated]
-    for room in on_offer { prices[room] -= discount }
-    if vacated == newest { return moves }
+    spec before = prices
+    lower(edit prices, on_offer, discount)
+    prove every room in 0..=newest {
+      prices[room] == before[room] - if is_linked(distances, room) { discount } else { 0 }
+    }
+
+    prove is_best_offer(tenants[vacated], prices, distances, best_gains[vacated], moves[vacated], 0)
+    prove every room in undecided {
+      losses[room] >= discount
+        and is_best_offer(
+          tenants[room],
+          prices,
+          distances,
+          best_gains[room],
+          moves[room],
+          losses[room] - discount,
+        )
+    }
+
+    prove are_within(prices, max_price)
+    prove every room in 0..newest {
+      if is_linked(distances, room) {
+        is_favorite(tenants[room], moves[room], prices) and is_favorite(tenants[room], room, prices)
+      }
+    }
+
+    if vacated == newest { return Ring.new(newest, moves, proof_only(distances)) }
 
     on_offer.push(vacated)
-    for room in undecided {
+    spec earlier = distances
+    spec distances = ring.with_link(distances, vacated, moves[vacated])
+    spec old_moves = moves
+    spec old_losses = losses
+    for at, room in undecided {
+      invariant losses.size == moves.size == newest + 1
+      invariant every other in 0..=newest {
+        if not undecided[..at].has(other) {
+          moves[other] == old_moves[other] and losses[other] == old_losses[other]
+        }
+      }
+
+      invariant every done in undecided[..at] {
+        losses[done] >= 0
+          and is_best_offer(
+            tenants[done],
+            prices,
+            distances,
+            best_gains[done],
+            moves[done],
+            losses[done],
+          )
+      }
+
       losses[room] -= discount
       loss = best_gains[room] - tenants[room].gain(vacated, prices)
       if loss < losses[room] {
@@ -65,6 +180,26 @@ fn auction(tenants: [Member], edit prices: List<Int>, newest: Int) -> List<Int> 
         moves[room] = vacated
       }
     }
+  }
+}
+
+fn lower(edit prices: List<Int>, rooms: [Int], discount: Int) {
+  proved require rooms.all_distinct(room => room)
+    and every room in rooms { 0 <= room < prices.size }
+  proved require are_within(prices, max_price) and -2 * max_price <= discount <= 2 * max_price
+  claim never panics
+  claim prices.size == old prices.size
+  claim every room, price in prices {
+    price == (old prices)[room] - if rooms.has(room) { discount } else { 0 }
+  }
+
+  for at, room in rooms {
+    invariant prices.size == old prices.size
+    invariant every other, price in prices {
+      price == (old prices)[other] - if rooms[..at].has(other) { discount } else { 0 }
+    }
+
+    prices[room] -= discount
   }
 }
 
@@ -100,8 +235,8 @@ fn trade_once_each(edit tenants: List<Member>, prices: [Int]) -> Bool {
 
   var has_traded = false
   for room in 0..tenants.size {
-    if find_trade(tenants, prices, room) is some(moves) {
-      move_around(edit tenants, room, moves)
+    if find_trade(tenants, prices, room) is some(trade) {
+      move_around(edit tenants, trade)
       has_traded = true
     }
   }
@@ -112,13 +247,19 @@ fn trade_once_each(edit tenants: List<Member>, prices: [Int]) -> Bool {
 // Looks for a ring of moves that takes the tenant of `start` to a cheaper room. Everyone in the
 // ring has to like their new room as much as their old one, and end up with a smaller overrun than
 // that tenant has now.
-fn find_trade(tenants: [Member], prices: [Int], start: Int) -> List<Int>? {
+fn find_trade(tenants: [Member], prices: [Int], start: Int) -> Ring? {
+  proved require 0 <= start < tenants.size
+  claim if result is some(trade) { trade.start == start and trade.moves.size == tenants.size }
   claim if result is none and is_envy_free(tenants, prices) { is_settled(tenants, start) }
 
   overrun = tenants[start].overrun(prices[start])
   var moves = List.filled(tenants.size, start), on_offer: List<Int> = [start]
   var is_on_offer = List.filled_by(tenants.size, room => room == start)
+  spec var distances = ring.only_start(start, tenants.size)
   while on_offer.pop() is some(offer) {
+    invariant lead_to(start, moves, distances) and moves.size == tenants.size
+    invariant every room in 0..is_on_offer.size { is_on_offer[room] == is_linked(distances, room) }
+    invariant every room in on_offer { is_linked(distances, room) }
     invariant is_on_offer.size == tenants.size and is_on_offer[start]
     invariant every tried in 0..tenants.size {
       if is_on_offer[tried] and not on_offer.has(tried) {
@@ -127,6 +268,14 @@ fn find_trade(tenants: [Member], prices: [Int], start: Int) -> List<Int>? {
     }
 
     for room, tenant in tenants {
+      invariant lead_to(start, moves, distances)
+        and moves.size == tenants.size
+        and is_linked(distances, offer)
+      invariant every other in 0..is_on_offer.size {
+        is_on_offer[other] == is_linked(distances, other)
+      }
+
+      invariant every other in on_offer { is_linked(distances, other) }
       invariant is_on_offer.size == tenants.size and is_on_offer[start]
       invariant every tried in 0..tenants.size {
         if is_on_offer[tried] and not on_offer.has(tried) and tried != offer {
@@ -140,7 +289,8 @@ fn find_trade(tenants: [Member], prices: [Int], start: Int) -> List<Int>? {
       if tenant.gain(offer, prices) >= tenant.gain(room, prices)
           and tenant.overrun(prices[offer]) < overrun {
         moves[room] = offer
-        if room == start { return moves }
+        if room == start { return Ring.new(start, moves, proof_only(distances)) }
+        spec distances = ring.with_link(distances, room, offer)
         is_on_offer[room] = true
         on_offer.push(room)
       }
@@ -154,19 +304,9 @@ fn find_trade(tenants: [Member], prices: [Int], start: Int) -> List<Int>? {
   none
 }
 
-// Moves the tenant of `start` to moves[start], that room's tenant to their own move, and so on,
-// until someone moves into `start`.
-fn move_around(edit tenants: List<Member>, start: Int, moves: [Int]) {
-  claim is_permutation(tenants, old tenants)
-
-  var room = moves[start]
-  while room != start {
-    tenants.swap(start, room)
-    room = moves[room]
-  }
-}
-
 fn is_everyone_content(tenants: [Member], prices: [Int]) -> Bool {
+  proved require is_square(tenants) and are_within(prices, max_cents)
+  claim never panics
   claim result == is_envy_free(tenants, prices)
 
   prices.size == tenants.size

@@ -6,6 +6,9 @@
 // A trillion in the suite's currency. This leaves room in an Int for the solver's sums.
 pub const max_cents = 100_000_000_000_000
 
+// No price or rent that the solver tries along the way is further than this from zero.
+pub const max_price = 4 * max_cents
+
 pub type Cents = Int where 0 <= it <= max_cents
 
 pub data Member {
@@ -19,6 +22,8 @@ pub fn Member.gain(self, room: Int, rents: [Int]) -> Int { @values[room] - rents
 
 // The most that a member could gain, from any of the rooms that `rents` covers.
 pub fn Member.best_gain(self, rents: [Int]) -> Int {
+  proved require 0 < rents.size <= @values.size and are_within(rents, max_price)
+  claim never panics
   claim every room in 0..rents.size { surplus(self, room, rents) <= result }
   claim any room in 0..rents.size { surplus(self, room, rents) == result }
 
@@ -32,6 +37,8 @@ pub fn Member.overrun(self, rent: Int) -> Int { rent - @limit }
 
 // Whether a member likes this room at its rent at least as well as any other.
 pub fn Member.is_content_in(self, room: Int, rents: [Int]) -> Bool {
+  proved require 0 <= room < rents.size <= @values.size and are_within(rents, max_price)
+  claim never panics
   claim result == is_favorite(self, room, rents)
 
   every other in 0..rents.size { @gain(other, rents) <= @gain(room, rents) }
@@ -118,4 +125,9 @@ pub spec fn is_fairest(tenants: [Member], rents: [Int], rent: Int) -> Bool {
       is_as_fair(tenants, rents, rival, rival_rents)
     }
   }
+}
+
+// No amount is further than `bound` from zero.
+pub spec fn are_within(amounts: [Int], bound: Int) -> Bool {
+  every amount in amounts { -bound <= amount <= bound }
 }

@@ -11,7 +11,7 @@ part proofs/pricing
 import ./assignment { Assignment }
 import ./market {
   Cents, Member, everyone_gains, is_alternative, is_envy_free, is_envy_free_to_a_cent, is_favorite,
-  is_as_fair, is_within_limits,
+  is_as_fair, is_within_limits, are_within, max_cents,
 }
 
 // Returns the rent of each room. If no envy-free rents are within the limits, these go over them by
@@ -101,13 +101,20 @@ fn largest_promise(break_even: [Int], affordable: [Int], rent: Cents) -> Int {
 // Returns the highest envy-free rents that are no higher than `caps`.
 fn highest_rents(assignment: Assignment, caps: [Int]) -> List<Int> {
   require caps.size == assignment.tenants.size
+  proved require every cap in caps { 0 <= cap <= max_cents }
+  claim never panics
+  claim terminates
+  claim is_in_reach(assignment, result)
   claim is_envy_free(assignment.tenants, result) and is_at_most(result, caps, 0)
   claim stays_above(assignment.tenants, caps, result)
 
   // This is Bellman and Ford's method. It settles within one pass for each room, because the
   // assignment has the highest total value.
   var rents = copy caps
-  while lower_envious(assignment.tenants, edit rents) {
+  while lower_envious(assignment, edit rents) {
+    decreases rents.sum() + rents.size * 2 * max_cents
+    invariant is_in_reach(assignment, rents)
+
     // No rent has been lowered further than it had to be.
     invariant stays_above(assignment.tenants, caps, rents)
   }
@@ -117,14 +124,23 @@ fn highest_rents(assignment: Assignment, caps: [Int]) -> List<Int> {
 
 // Lowers each envious tenant's own rent just enough to end their envy. Returns whether there were
 // any.
-fn lower_envious(tenants: [Member], edit rents: List<Int>) -> Bool {
-  require rents.size == tenants.size
-  claim rents.size == tenants.size
-  claim result or is_envy_free(tenants, rents)
-  claim is_at_most(rents, old rents, 0) and stays_above(tenants, old rents, rents)
+fn lower_envious(assignment: Assignment, edit rents: List<Int>) -> Bool {
+  proved require is_in_reach(assignment, rents)
+  claim never panics
+  claim is_in_reach(assignment, rents)
+  claim if result {
+    rents.sum() < (old rents).sum()
+  } else {
+    is_envy_free(assignment.tenants, rents)
+  }
+
+  claim is_at_most(rents, old rents, 0) and stays_above(assignment.tenants, old rents, rents)
 
   var found_envy = false
-  for room, tenant in tenants {
+  for room, tenant in assignment.tenants {
+    invariant is_in_reach(assignment, rents)
+    invariant if found_envy { rents.sum() < (old rents).sum() } else { rents == old rents }
+
     envy = tenant.best_gain(rents) - tenant.gain(room, rents)
     if envy > 0 {
       rents[room] -= envy

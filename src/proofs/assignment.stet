@@ -2,6 +2,40 @@
 
 part of assignment
 
+// The linked rooms are on offer, and the tenants of the others are undecided, as is the new member.
+spec fn are_sorted_out(
+  newest: Int,
+  on_offer: [Int],
+  undecided: [Int],
+  distances: Distances,
+) -> Bool {
+  on_offer.all_distinct(room => room)
+    and undecided.all_distinct(room => room)
+    and (every room in on_offer { is_linked(distances, room) })
+    and (every room in undecided { 0 <= room <= newest })
+    and every room in 0..=newest {
+      on_offer.has(room) == is_linked(distances, room)
+        and undecided.has(room) == (room == newest or not is_linked(distances, room))
+    }
+}
+
+// Of the rooms on offer, the member likes `move` best, and it's `loss` short of `best_gain`. No
+// other room is better than `best_gain`.
+spec fn is_best_offer(
+  member: Member,
+  prices: [Int],
+  distances: Distances,
+  best_gain: Int,
+  move: Int,
+  loss: Int,
+) -> Bool {
+  is_linked(distances, move)
+    and surplus(member, move, prices) == best_gain - loss
+    and every room in 0..prices.size {
+      surplus(member, room, prices) <= best_gain - if is_linked(distances, room) { loss } else { 0 }
+    }
+}
+
 // The tenant of `room` is no further over their limit than the worst case in any rival assignment.
 spec fn is_settled(tenants: [Member], room: Int) -> Bool {
   opaque

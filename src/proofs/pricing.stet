@@ -16,6 +16,12 @@ spec fn stays_above(tenants: [Member], caps: [Int], lowered: [Int]) -> Bool {
   }
 }
 
+// The assignment's own prices are envy-free, so lowering rents to end envy never takes them far
+// below those.
+spec fn is_in_reach(assignment: Assignment, rents: [Int]) -> Bool {
+  is_at_most(assignment.prices, rents, max_cents) and every rent in rents { rent <= max_cents }
+}
+
 // What `rents_promising` returns, in exact arithmetic.
 spec fn promised(promise: Int, break_even: [Int], affordable: [Int]) -> [Int] {
   claim result.size == affordable.size
