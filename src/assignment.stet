@@ -207,6 +207,8 @@ fn lower(edit prices: List<Int>, rooms: [Int], discount: Int) {
 // the same gain. But a member's rent differs between them, so some may meet the limits and others
 // not. This moves to one that suits the limits at least as well as any other.
 pub fn suited_to_limits(assignment: Assignment) -> Assignment {
+  claim never panics
+  claim terminates
   claim is_permutation(result.tenants, assignment.tenants)
   claim every rival: List<Member>, rents: List<Int>, overrun: Int {
     if is_permutation(rival, result.tenants)
@@ -220,23 +222,41 @@ pub fn suited_to_limits(assignment: Assignment) -> Assignment {
   var tenants = copy assignment.tenants
 
   // Each trade lowers the largest overrun among those who take part, so the trading ends.
-  while trade_once_each(edit tenants, prices) {}
+  while trade_once_each(edit tenants, prices) {
+    decreases strain(tenants, prices)
+    invariant can_trade(tenants, prices)
+  }
 
+  // Like the check after the auction, this is proved never to panic.
   if not is_everyone_content(tenants, prices) { panic("a trade left a member envious") }
   Assignment { tenants, prices }
 }
 
 // Gives the tenant of each room a turn to start a trade. Returns whether anyone moved.
 fn trade_once_each(edit tenants: List<Member>, prices: [Int]) -> Bool {
-  claim is_permutation(tenants, old tenants)
-  claim if not result and is_envy_free(tenants, prices) {
+  proved require can_trade(tenants, prices)
+  claim never panics
+  claim terminates
+  claim is_permutation(tenants, old tenants) and can_trade(tenants, prices)
+  claim if result {
+    strain(tenants, prices) < strain(old tenants, prices)
+  } else {
     every room in 0..tenants.size { is_settled(tenants, room) }
   }
 
   var has_traded = false
   for room in 0..tenants.size {
+    invariant is_permutation(tenants, old tenants) and can_trade(tenants, prices)
+    invariant if has_traded {
+      strain(tenants, prices) < strain(old tenants, prices)
+    } else {
+      tenants == old tenants and every done in 0..room { is_settled(tenants, done) }
+    }
+
     if find_trade(tenants, prices, room) is some(trade) {
+      spec before = tenants
       move_around(edit tenants, trade)
+      proof trade_eases_strain(before, tenants, prices, room)
       has_traded = true
     }
   }
@@ -248,25 +268,42 @@ fn trade_once_each(edit tenants: List<Member>, prices: [Int]) -> Bool {
 // ring has to like their new room as much as their old one, and end up with a smaller overrun than
 // that tenant has now.
 fn find_trade(tenants: [Member], prices: [Int], start: Int) -> Ring? {
-  proved require 0 <= start < tenants.size
-  claim if result is some(trade) { trade.start == start and trade.moves.size == tenants.size }
-  claim if result is none and is_envy_free(tenants, prices) { is_settled(tenants, start) }
+  proved require can_trade(tenants, prices) and 0 <= start < tenants.size
+  claim never panics
+  claim terminates
+  claim if result is some(trade) {
+    trade.start == start and trade.moves.size == tenants.size and every room, move in trade.moves {
+      if is_linked(trade.distances, room) {
+        would_move(tenants, prices, room, move, prices[start] - tenants[start].limit)
+      }
+    }
+  } else {
+    is_settled(tenants, start)
+  }
 
   overrun = tenants[start].overrun(prices[start])
   var moves = List.filled(tenants.size, start), on_offer: List<Int> = [start]
   var is_on_offer = List.filled_by(tenants.size, room => room == start)
   spec var distances = ring.only_start(start, tenants.size)
   while on_offer.pop() is some(offer) {
+    decreases on_offer.size + is_on_offer.count(is_on => not is_on)
     invariant lead_to(start, moves, distances) and moves.size == tenants.size
     invariant every room in 0..is_on_offer.size { is_on_offer[room] == is_linked(distances, room) }
     invariant every room in on_offer { is_linked(distances, room) }
     invariant is_on_offer.size == tenants.size and is_on_offer[start]
+    invariant every other in 0..tenants.size {
+      if other != start and is_on_offer[other] {
+        would_move(tenants, prices, other, moves[other], overrun)
+      }
+    }
+
     invariant every tried in 0..tenants.size {
       if is_on_offer[tried] and not on_offer.has(tried) {
         has_no_taker(tenants, prices, start, is_on_offer, tried, overrun)
       }
     }
 
+    spec to_try = on_offer.size + is_on_offer.count(is_on => not is_on)
     for room, tenant in tenants {
       invariant lead_to(start, moves, distances)
         and moves.size == tenants.size
@@ -277,6 +314,13 @@ fn find_trade(tenants: [Member], prices: [Int], start: Int) -> Ring? {
 
       invariant every other in on_offer { is_linked(distances, other) }
       invariant is_on_offer.size == tenants.size and is_on_offer[start]
+      invariant every other in 0..tenants.size {
+        if other != start and is_on_offer[other] {
+          would_move(tenants, prices, other, moves[other], overrun)
+        }
+      }
+
+      invariant on_offer.size + is_on_offer.count(is_on => not is_on) == to_try
       invariant every tried in 0..tenants.size {
         if is_on_offer[tried] and not on_offer.has(tried) and tried != offer {
           has_no_taker(tenants, prices, start, is_on_offer, tried, overrun)
@@ -297,10 +341,7 @@ fn find_trade(tenants: [Member], prices: [Int], start: Int) -> Ring? {
     }
   }
 
-  prove if is_envy_free(tenants, prices) { is_settled(tenants, start) } by {
-    dead_end_is_settled(tenants, prices, start, is_on_offer, overrun)
-  }
-
+  proof dead_end_is_settled(tenants, prices, start, is_on_offer, overrun)
   none
 }
 

@@ -170,3 +170,86 @@ proof fn no_rival_does_better(
     )
   }
 }
+
+spec fn can_trade(tenants: [Member], prices: [Int]) -> Bool {
+  is_envy_free(tenants, prices)
+    and are_within(prices, max_cents)
+    and every tenant in tenants { tenant.values.size == tenants.size }
+}
+
+// What trading brings down. One cent more of overrun weighs more than the whole group's put
+// together, so a trade counts as progress even if it raises the smaller overruns.
+spec fn strain(tenants: [Member], prices: [Int]) -> Int {
+  claim result >= 0
+
+  range_list(0, tenants.size).sum(room => weight(tenants.size, overrun_at(tenants, prices, room)))
+}
+
+spec fn overrun_at(tenants: [Member], prices: [Int], room: Int) -> Int {
+  if 0 <= room < tenants.size { (prices.get(room) else 0) - tenants[room].limit } else { 0 }
+}
+
+// No overrun is below -2 * max_cents.
+spec fn weight(size: Int, overrun: Int) -> Int {
+  decreases overrun + 2 * max_cents + 1
+  claim result >= 1
+
+  if size < 0 or overrun < -2 * max_cents { 1 } else { (size + 1) * weight(size, overrun - 1) }
+}
+
+proof fn weight_grows(size: Int, low: Int, high: Int) {
+  require low <= high
+  decreases high - low
+  claim weight(size, low) <= weight(size, high)
+
+  if low < high { weight_grows(size, low, high - 1) }
+}
+
+proof fn trade_eases_strain(before: [Member], after: [Member], prices: [Int], start: Int) {
+  require after.size == before.size == prices.size,
+    0 <= start < before.size,
+    are_within(prices, max_cents)
+  require overrun_at(after, prices, start) < overrun_at(before, prices, start)
+  require every room in 0..after.size {
+    after[room] == before[room]
+      or overrun_at(after, prices, room) < overrun_at(before, prices, start)
+  }
+
+  claim strain(after, prices) < strain(before, prices)
+
+  size = before.size
+  worst = overrun_at(before, prices, start)
+  lighter = weight(size, worst - 1)
+  prove weight(size, worst) == (size + 1) * lighter
+  prove every room in 0..size {
+    weight(size, overrun_at(after, prices, room))
+      <= lighter + if room == start { 0 } else { weight(size, overrun_at(before, prices, room)) }
+  } by {
+    if overrun_at(after, prices, room) < worst {
+      weight_grows(size, overrun_at(after, prices, room), worst - 1)
+    }
+  }
+
+  sum_drops(
+    size,
+    start,
+    lighter,
+    room => weight(size, overrun_at(before, prices, room)),
+    room => weight(size, overrun_at(after, prices, room)),
+  )
+}
+
+proof fn sum_drops(count: Int, start: Int, rise: Int, was: fn(Int) -> Int, now: fn(Int) -> Int) {
+  require count >= 0,
+    every at in 0..count {
+      now(at) <= rise + if at == start { 0 } else { was(at) }
+    }
+
+  decreases count
+  claim range_list(0, count).sum(now)
+    <= range_list(0, count).sum(was)
+      + count * rise
+      - if 0 <= start < count { was(start) } else { 0 }
+
+  if count > 0 { sum_drops(count - 1, start, rise, was, now) }
+}
