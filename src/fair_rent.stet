@@ -61,7 +61,9 @@ Problem is Shown {
 
 // Assigns the rooms and sets their rents. The order of the bids makes no difference.
 pub fn divide(suite: Suite, bids: [Bid]) -> Plan fails Problem uses nothing {
-  // Bids are refused only if they don't fit the suite.
+  // Valid bids always get a plan, and any others are refused.
+  claim never panics
+  claim terminates
   claim succeeds == are_valid(suite, bids)
 
   // Each room has one share, and each member has one of those.
@@ -129,6 +131,8 @@ pub fn divide(suite: Suite, bids: [Bid]) -> Plan fails Problem uses nothing {
     }
   }
 
+  prove all_stand_for(split.tenants, bids, suite.rooms)
+  prove every tenant in split.tenants { is_printable_name(tenant.name) }
   plan = Plan {
     shares: List.filled_by(suite.rooms.size, at => Share {
       room: suite.rooms[at],
@@ -138,7 +142,6 @@ pub fn divide(suite: Suite, bids: [Bid]) -> Plan fails Problem uses nothing {
     are_limits_met: every room, tenant in split.tenants { tenant.overrun(split.rents[room]) <= 0 },
   }
 
-  prove all_stand_for(split.tenants, bids, suite.rooms)
   prove is_same_split(plan.shares, suite.rooms, split.tenants, split.rents)
   proof terms_agree(bids, suite.rooms, plan.shares, split.tenants, split.rents)
   prove market.is_most_valuable(split.tenants)

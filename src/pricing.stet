@@ -11,13 +11,15 @@ part proofs/pricing
 import ./assignment { Assignment }
 import ./market {
   Cents, Member, everyone_gains, is_alternative, is_envy_free, is_envy_free_to_a_cent, is_favorite,
-  is_as_fair, is_within_limits, are_within, max_cents,
+  is_as_fair, is_within_limits, are_within, max_cents, max_price,
 }
 
 // Returns the rent of each room. If no envy-free rents are within the limits, these go over them by
 // as little as possible.
 pub fn fairest_rents(assignment: Assignment, rent: Cents) -> List<Int> {
   require not assignment.tenants.is_empty()
+  claim never panics
+  claim terminates
   claim result.sum() == rent
   claim is_envy_free_to_a_cent(assignment.tenants, result)
   claim are_fairest(assignment.tenants, result, rent)
@@ -27,9 +29,11 @@ pub fn fairest_rents(assignment: Assignment, rent: Cents) -> List<Int> {
   affordable = highest_rents(assignment, limits)
   prove is_highest_affordable(tenants, affordable)
 
-  shortfall = rent - affordable.sum()
+  prove -2 * max_cents * tenants.size <= affordable.sum() <= max_cents * tenants.size
+  shortfall = rent - total_of(affordable)
   if shortfall > 0 {
-    overrun = shortfall.ceil_div(tenants.size)
+    prove 1 <= (shortfall + tenants.size - 1) / tenants.size <= 3 * max_cents
+    overrun = Int((shortfall + tenants.size - 1) / tenants.size)  // This rounds up.
     rents =
       round_to_total(tenants, rent, shifted(affordable, overrun - 1), shifted(affordable, overrun))
     proof fairest_over_limits(tenants, rents, rent, affordable, overrun)
@@ -60,6 +64,8 @@ pub spec fn are_fairest(tenants: [Member], rents: [Int], rent: Int) -> Bool {
 
 // The highest envy-free rents within the limits at which everyone gains at least `promise`.
 fn rents_promising(promise: Int, break_even: [Int], affordable: [Int]) -> List<Int> {
+  proved require are_usable(break_even, affordable) and -max_price <= promise <= max_price
+  claim never panics
   claim result == promised(promise, break_even, affordable)
 
   List.filled_by(affordable.size, room => min(break_even[room] - promise, affordable[room]))
@@ -67,7 +73,10 @@ fn rents_promising(promise: Int, break_even: [Int], affordable: [Int]) -> List<I
 
 // The largest gain that everyone can be promised while the rents still cover `rent`.
 fn largest_promise(break_even: [Int], affordable: [Int], rent: Cents) -> Int {
-  proved require break_even.size == affordable.size > 0 and affordable.sum() >= rent
+  proved require are_usable(break_even, affordable) and affordable.sum() >= rent
+  claim never panics
+  claim terminates
+  claim -3 * max_cents <= result <= max_cents
   claim promised(result, break_even, affordable).sum() >= rent
   claim promised(result + 1, break_even, affordable).sum() < rent
 
@@ -75,6 +84,7 @@ fn largest_promise(break_even: [Int], affordable: [Int], rent: Cents) -> Int {
   // negative.
   var possible = 0, too_much = 1
   for room, highest in break_even {
+    invariant -3 * max_cents <= possible and too_much <= max_cents + 1
     invariant possible < too_much and every done in 0..room {
       possible <= break_even[done] - affordable[done] and break_even[done] < too_much
     }
@@ -84,11 +94,12 @@ fn largest_promise(break_even: [Int], affordable: [Int], rent: Cents) -> Int {
   }
 
   while too_much - possible > 1 {
+    invariant -3 * max_cents <= possible < too_much <= max_cents + 1
     invariant promised(possible, break_even, affordable).sum() >= rent
     invariant promised(too_much, break_even, affordable).sum() < rent
 
     middle = possible + (too_much - possible) / 2
-    if rents_promising(middle, break_even, affordable).sum() >= rent {
+    if total_of(rents_promising(middle, break_even, affordable)) >= rent {
       possible = middle
     } else {
       too_much = middle
@@ -152,9 +163,19 @@ fn lower_envious(assignment: Assignment, edit rents: List<Int>) -> Bool {
 }
 
 fn shifted(rents: [Int], change: Int) -> List<Int> {
+  proved require are_within(rents, max_price) and -max_price <= change <= max_price
+  claim never panics
   claim result.sum() == rents.sum() + rents.size * change
 
   rents.map(rent => rent + change)
+}
+
+// In a large enough group, this wouldn't fit in an Int.
+fn total_of(rents: [Int]) -> i128 {
+  claim never panics
+  claim result == rents.sum()
+
+  rents.sum(rent => i128(rent))
 }
 
 // The exact rents lie between `low` and `high`, which are at most a cent apart. This starts from
@@ -162,13 +183,18 @@ fn shifted(rents: [Int], change: Int) -> List<Int> {
 // those who are worst off.
 fn round_to_total(tenants: [Member], total: Int, low: [Int], high: [Int]) -> List<Int> {
   proved require low.size == high.size and low.sum() <= total <= high.sum()
-  proved require every room in 0..high.size { low[room] <= high[room] }
+  proved require every room in 0..high.size { -max_price <= low[room] <= high[room] <= max_price }
+  proved require tenants.size == high.size and market.is_square(tenants)
+  claim never panics
+  claim terminates
   claim result.size == high.size and result.sum() == total
   claim every room in 0..high.size { low[room] <= result[room] <= high[room] }
 
   var rents = copy high
   rooms = List.filled_by(rents.size, room => room)
-  while rents.sum() > total {
+  while total_of(rents) > total {
+    decreases rents.sum() - total
+
     rounded_up = rooms.filter(room => rents[room] > low[room])
 
     // The total is still above that of `low`, so the panic below can't happen.

@@ -13,6 +13,8 @@ pub data Split { tenants: List<Member>, rents: List<Int> }
 
 pub fn fairest_split(members: [Member], rent: Cents) -> Split {
   require not members.is_empty(), is_square(members)
+  claim never panics
+  claim terminates
 
   // Each member gets one room, and no assignment has a higher total value.
   claim is_permutation(result.tenants, members)

@@ -22,6 +22,14 @@ spec fn is_in_reach(assignment: Assignment, rents: [Int]) -> Bool {
   is_at_most(assignment.prices, rents, max_cents) and every rent in rents { rent <= max_cents }
 }
 
+// Both have a rent for each room, in the range that `highest_rents` keeps to.
+spec fn are_usable(break_even: [Int], affordable: [Int]) -> Bool {
+  break_even.size == affordable.size > 0 and every room in 0..affordable.size {
+    -2 * max_cents <= break_even[room] <= max_cents
+      and -2 * max_cents <= affordable[room] <= max_cents
+  }
+}
+
 // What `rents_promising` returns, in exact arithmetic.
 spec fn promised(promise: Int, break_even: [Int], affordable: [Int]) -> [Int] {
   claim result.size == affordable.size
