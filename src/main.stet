@@ -30,10 +30,20 @@ fn load<T: Json + Owned>(file: cli.File) -> T {
 }
 
 fn answer(suite: Suite, bids: [Bid], explain_to: Text?) -> Text {
+  // A letter is only written for the member who was asked for, from the plan for all of the bids.
+  claim before wording.letter(explained) { explain_to == Text(explained.member) }
+  claim before explanation.explain(plan, bid) {
+    bids.has(bid) and fair_rent.divide(suite, bids) returns divided and plan == divided
+  }
+
+  // That member always gets one, so the panic below can't happen.
+  claim explanation.explain never failed
+
   plan = fair_rent.divide(suite, bids) catch e { fail Failure.bad_input("{e}") }
   member = explain_to else return wording.report(plan)
   bid = bids.first_where(bid => bid.member == member)
     else fail Failure.bad_input("no bid is from \"{member}\"")
+  proof explanation.every_member_gets_an_explanation(suite, bids)
   explained = explanation.explain(plan, bid) catch _ { panic("a plan is fair by its own bids") }
   wording.letter(explained)
 }
