@@ -1,6 +1,6 @@
 import random
 import ./model { Figures, GroupSize, Small, group, most_envy, most_overrun }
-import ./samples { bid, two_rooms }
+import ./samples { bid, bid_of, numbered_rooms, two_rooms }
 
 test "rooms are matched by name, and listed in the suite's order" {
   expect divide(two_rooms(), [bid("Ann", 400, 600), bid("Bo", 700.50, 300)]) == Plan {
@@ -56,13 +56,6 @@ test "a name has to be fit to print" {
     and not is_printable_name(each("", " ", "a\nb", "\u{1b}[2J"))
 }
 
-fn bid_of(member: Member) -> Bid {
-  var values = Map<Text, Amount>()
-  for room, value in member.values { values["room {room}"] = Amount(Money.units(value)) }
-  limit: Amount? = if member.limit == max_cents { none } else { Amount(Money.units(member.limit)) }
-  Bid { member: Name(member.name), values, limit }
-}
-
 test "the plan is the solver's split, whatever the order of the bids" (
   size: GroupSize,
   figures: [Figures; 5],
@@ -70,11 +63,7 @@ test "the plan is the solver's split, whatever the order of the bids" (
   seed: u64,
 ) {
   members = group(size, figures)
-  suite = Suite {
-    rent: Amount(Money.units(rent)),
-    rooms: List.filled_by(size, room => Name("room {room}")),
-  }
-
+  suite = numbered_rooms(size, rent)
   var bids = members.map(bid_of), rng = random.new(seed)
   rng.shuffle(edit bids)
 

@@ -1,6 +1,7 @@
 import json
 import ./fair_rent { Amount, Bid, Suite, divide }
-import ./samples { bid, two_rooms }
+import ./model { Figures, GroupSize, Small, group }
+import ./samples { bid, bid_of, numbered_rooms, two_rooms }
 
 const example_suite: [u8] = embed "../example/suite.json"
 const example_bids = embed "../example/bids/"
@@ -100,4 +101,43 @@ test "a letter lists the other rooms from best to worst, and compares with the b
     Your rent is within your limit of 600.00.
 
     """
+}
+
+// The figures are a few cents each, so ties, rounded cents and rents right at a limit are common.
+test "each verdict is true by the member's own figures" (
+  size: GroupSize,
+  figures: [Figures; 5],
+  rent: Small,
+) {
+  members = group(size, figures)
+  plan = divide(numbered_rooms(size, rent), members.map(bid_of))
+  var is_anyone_over = false
+  for member in members {
+    text = letter(explanation.explain(plan, bid_of(member)))
+    own = plan.shares.find_where(share => share.member == member.name) else panic("no room")
+    rents = plan.shares.map(share => share.rent.units)
+    var gains = List.filled_by(size, room => member.values[room] - rents[room])
+    own_gain = gains.remove(own)
+
+    expect text.starts_with("{member.name}, you have room {own} ")
+    for room in 0..size {
+      expect text.count(if room == own { "\nroom {room} (yours)" } else { "\nroom {room}  " }) == 1
+    }
+
+    expect text.contains("more than your room is worth") == (own_gain < 0)
+    if gains.max() is some(best_other) {
+      lead = own_gain - best_other
+      expect text.contains("best deal, by {Money.units(lead).text()} over") == (lead > 0)
+      expect text.contains("is just as good") == (lead == 0)
+      expect text.contains("is 0.01 better for you") == (lead < 0)
+    }
+
+    is_over = rents[own] > member.limit
+    expect text.contains("over your limit") == is_over
+    expect text.contains("within your limit") == (bid_of(member).limit is not none and not is_over)
+    if is_over { is_anyone_over = true }
+  }
+
+  expect report(plan).contains("can't all be met") == is_anyone_over
+  expect report(plan).contains("A negative rent") == plan.shares.any(share => share.rent.units < 0)
 }
