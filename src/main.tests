@@ -70,20 +70,39 @@ test "files that don't fit together are refused" with scenarios {
   })
 }
 
-table Slip         | right: Str | wrong: Str         | message: Str {
-  misspelled_limit | "limit"    | "limt"             | "ann: line 1: limt isn't allowed here. Did you mean limit?"
-  part_of_a_cent   | "500.50"   | "500.505"          | `ann: "limit": must have at most 2 digits after the point`
-  negative         | "700"      | "-700"             | `ann: "values.*": must be 0 to 1000000000000`
-  too_large        | "700"      | "1000000000000.01" | `ann: "values.*": must be 0 to 1000000000000`
-  room_twice       | "Nook"     | "Window"           | `ann: "values.*": appears twice`
-  misspelled_room  | "Nook"     | "Nok"              | `Ann gives a value for "Nok", which isn't a room of the suite`
-  blank_name       | "Ann"      | " "                | `ann: "member": can't be blank or have control characters`
+table Slip         | right: Str      | wrong: Str             | message: Str {
+  misspelled_limit | "limit"         | "limt"                 | "ann: line 1: limt isn't allowed here. Did you mean limit?"
+  part_of_a_cent   | "500.50"        | "500.505"              | `ann: "limit": must have at most 2 digits after the point`
+  negative         | "700"           | "-700"                 | `ann: "values.*": must be 0 to 1000000000000`
+  too_large        | "700"           | "1000000000000.01"     | `ann: "values.*": must be 0 to 1000000000000`
+  room_twice       | "Nook"          | "Window"               | `ann: "values.*": appears twice`
+  misspelled_room  | "Nook"          | "Nok"                  | `Ann gives a value for "Nok", which isn't a room of the suite`
+  limit_twice      | "500.50"        | `500.50, "limit": 900` | `ann: "limit": appears twice`
+  negative_limit   | "500.50"        | "-0.01"                | `ann: "limit": must be 0 to 1000000000000`
+  room_left_out    | `, "Nook": 300` | ""                     | `Ann gives no value for the room "Nook"`
+  blank_name       | "Ann"           | " "                    | `ann: "member": can't be blank or have control characters`
 }
 
 test "a slip in a bid is refused" with scenarios {
   with_tool(() => {
     for slip in Slip.all {
       write_file("ann", ann.replace(slip.right, slip.wrong))
+      expect run_command("suite ann bo") == refusal(1, slip.message)
+    }
+  })
+}
+
+table SuiteSlip | contents: Str                                  | message: Str {
+  no_rooms      | `{"rent": 1000, "rooms": []}`                  | "the suite has no rooms"
+  room_twice    | `{"rent": 1000, "rooms": ["Nook", " NOOK"]}`   | `the suite lists the room " NOOK" twice`
+  negative_rent | `{"rent": -0.01, "rooms": ["Window", "Nook"]}` | `suite: "rent": must be 0 to 1000000000000`
+  unknown_field | `{"rent": 1000, "rooms": ["Window", "Nook"], "deposit": 50}` | `suite: line 1: the name at column 45 isn't allowed here`
+}
+
+test "a slip in the suite is refused" with scenarios {
+  with_tool(() => {
+    for slip in SuiteSlip.all {
+      write_file("suite", slip.contents)
       expect run_command("suite ann bo") == refusal(1, slip.message)
     }
   })

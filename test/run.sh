@@ -34,5 +34,11 @@ expect_text err 'each room needs one member'
 expect_exit 2 "$PROGRAM" suite ann missing
 expect_text err 'no such file or folder'
 
+expect_exit 2 "$PROGRAM" suite ann bo --explain
+expect_text err '--explain'
+
+expect_exit 3 sh -c '"$PROGRAM" suite ann bo > /dev/full'
+expect_text err 'the output is incomplete'
+
 expect_exit 0 "$PROGRAM" --help
 expect_text out usage
