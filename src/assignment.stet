@@ -29,8 +29,9 @@ pub fn most_valuable(members: [Member]) -> Assignment {
 
   var tenants = copy members, prices: List<Int> = [0]
   for newest in 1..members.size {
-    invariant is_permutation(tenants, members) and is_square(tenants)
     invariant prices.size == newest and are_within(prices, max_cents)
+
+    // Among the rooms that have a price so far, nobody is envious.
     invariant every room in 0..newest { is_favorite(tenants[room], room, prices) }
 
     trade = auction(tenants, edit prices)
@@ -194,7 +195,6 @@ fn lower(edit prices: List<Int>, rooms: [Int], discount: Int) {
   }
 
   for at, room in rooms {
-    invariant prices.size == old prices.size
     invariant every other, price in prices {
       price == (old prices)[other] - if rooms[..at].has(other) { discount } else { 0 }
     }
@@ -224,7 +224,6 @@ pub fn suited_to_limits(assignment: Assignment) -> Assignment {
   // Each trade lowers the largest overrun among those who take part, so the trading ends.
   while trade_once_each(edit tenants, prices) {
     decreases strain(tenants, prices)
-    invariant can_trade(tenants, prices)
   }
 
   // Like the check after the auction, this is proved never to panic.

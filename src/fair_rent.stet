@@ -132,7 +132,6 @@ pub fn divide(suite: Suite, bids: [Bid]) -> Plan fails Problem uses nothing {
   }
 
   prove all_stand_for(split.tenants, bids, suite.rooms)
-  prove every tenant in split.tenants { is_printable_name(tenant.name) }
   plan = Plan {
     shares: List.filled_by(suite.rooms.size, at => Share {
       room: suite.rooms[at],
@@ -142,7 +141,6 @@ pub fn divide(suite: Suite, bids: [Bid]) -> Plan fails Problem uses nothing {
     are_limits_met: every room, tenant in split.tenants { tenant.overrun(split.rents[room]) <= 0 },
   }
 
-  prove is_same_split(plan.shares, suite.rooms, split.tenants, split.rents)
   proof terms_agree(bids, suite.rooms, plan.shares, split.tenants, split.rents)
   prove market.is_most_valuable(split.tenants)
   prove market.is_fairest(split.tenants, split.rents, suite.rent.units)

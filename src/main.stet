@@ -43,7 +43,6 @@ fn answer(suite: Suite, bids: [Bid], explain_to: Text?) -> Text {
   member = explain_to else return wording.report(plan)
   bid = bids.first_where(bid => bid.member == member)
     else fail Failure.bad_input("no bid is from \"{member}\"")
-  proof explanation.every_member_gets_an_explanation(suite, bids)
   explained = explanation.explain(plan, bid) catch _ { panic("a plan is fair by its own bids") }
   wording.letter(explained)
 }

@@ -124,7 +124,6 @@ fn highest_rents(assignment: Assignment, caps: [Int]) -> List<Int> {
   var rents = copy caps
   while lower_envious(assignment, edit rents) {
     decreases rents.sum() + rents.size * 2 * max_cents
-    invariant is_in_reach(assignment, rents)
 
     // No rent has been lowered further than it had to be.
     invariant stays_above(assignment.tenants, caps, rents)

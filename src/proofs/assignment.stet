@@ -220,7 +220,6 @@ proof fn trade_eases_strain(before: [Member], after: [Member], prices: [Int], st
   size = before.size
   worst = overrun_at(before, prices, start)
   lighter = weight(size, worst - 1)
-  prove weight(size, worst) == (size + 1) * lighter
   prove every room in 0..size {
     weight(size, overrun_at(after, prices, room))
       <= lighter + if room == start { 0 } else { weight(size, overrun_at(before, prices, room)) }

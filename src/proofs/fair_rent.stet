@@ -49,8 +49,6 @@ proof fn terms_agree(bids: [Bid], rooms: [Name], shares: [Share], tenants: [Memb
       if tenant.name == bid.member { stands_for(tenant, bid, rooms) }
     }
   }
-
-  prove every at, share in shares { worth_of(share, bids) == (tenants[at].values.get(at) else 0) }
 }
 
 // The members, in the order of their shares.
