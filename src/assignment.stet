@@ -5,11 +5,11 @@
 
 part proofs/assignment
 
-import ./ring { Distances, Ring, is_linked, lead_to, move_around }
 import ./market {
-  are_within, is_favorite, max_cents, max_price, Member, is_envy_free, is_square, is_within_limits,
+  Member, are_within, is_envy_free, is_favorite, is_square, is_within_limits, max_cents, max_price,
   surplus, total_value,
 }
+import ./ring { Distances, Ring, is_linked, lead_to, move_around }
 import ./welfare { best_surplus }
 
 // An assignment, with prices at which nobody envies anybody. The prices don't add up to anything in
@@ -97,25 +97,11 @@ fn auction(tenants: [Member], edit prices: List<Int>) -> Ring {
     invariant are_sorted_out(newest, on_offer, undecided, distances)
     invariant are_within(prices, max_price)
     invariant every room in 0..=newest { is_linked(distances, moves[room]) }
-    invariant every room in 0..newest {
-      if is_linked(distances, room) {
-        is_favorite(tenants[room], moves[room], prices) and is_favorite(tenants[room], room, prices)
-      } else {
-        surplus(tenants[room], room, prices) == best_gains[room]
-      }
-    }
+    invariant are_content(tenants, prices, distances, best_gains, moves)
 
-    invariant every room in undecided {
-      (on_offer.size == 1 or losses[room] >= 0)
-        and is_best_offer(
-          tenants[room],
-          prices,
-          distances,
-          best_gains[room],
-          moves[room],
-          losses[room],
-        )
-    }
+    // Only the first discount can be negative, when the new room starts out too cheap.
+    invariant on_offer.size == 1 or every room in undecided { losses[room] >= 0 }
+    invariant have_best_offers(undecided, tenants, prices, distances, best_gains, moves, losses, 0)
 
     keenest = undecided.find_min_by(room => losses[room]) else panic("the new member is undecided")
     prove every room in undecided { losses[undecided[keenest]] <= losses[room] }
@@ -128,29 +114,14 @@ fn auction(tenants: [Member], edit prices: List<Int>) -> Ring {
     }
 
     prove is_best_offer(tenants[vacated], prices, distances, best_gains[vacated], moves[vacated], 0)
-    prove every room in undecided {
-      losses[room] >= discount
-        and is_best_offer(
-          tenants[room],
-          prices,
-          distances,
-          best_gains[room],
-          moves[room],
-          losses[room] - discount,
-        )
-    }
-
+    prove have_best_offers(
+      undecided, tenants, prices, distances, best_gains, moves, losses, discount,
+    )
     prove are_within(prices, max_price)
-    prove every room in 0..newest {
-      if is_linked(distances, room) {
-        is_favorite(tenants[room], moves[room], prices) and is_favorite(tenants[room], room, prices)
-      }
-    }
-
+    prove are_content(tenants, prices, distances, best_gains, moves)
     if vacated == newest { return Ring.new(newest, moves, proof_only(distances)) }
 
     on_offer.push(vacated)
-    spec earlier = distances
     spec distances = ring.with_link(distances, vacated, moves[vacated])
     spec old_moves = moves
     spec old_losses = losses
@@ -162,17 +133,17 @@ fn auction(tenants: [Member], edit prices: List<Int>) -> Ring {
         }
       }
 
-      invariant every done in undecided[..at] {
-        losses[done] >= 0
-          and is_best_offer(
-            tenants[done],
-            prices,
-            distances,
-            best_gains[done],
-            moves[done],
-            losses[done],
-          )
-      }
+      invariant every done in undecided[..at] { losses[done] >= 0 }
+      invariant have_best_offers(
+        undecided[..at],
+        tenants,
+        prices,
+        distances,
+        best_gains,
+        moves,
+        losses,
+        0,
+      )
 
       losses[room] -= discount
       loss = best_gains[room] - tenants[room].gain(vacated, prices)
@@ -184,6 +155,7 @@ fn auction(tenants: [Member], edit prices: List<Int>) -> Ring {
   }
 }
 
+// Takes `discount` off the price of each of these rooms.
 fn lower(edit prices: List<Int>, rooms: [Int], discount: Int) {
   proved require rooms.all_distinct(room => room)
     and every room in rooms { 0 <= room < prices.size }
@@ -286,16 +258,8 @@ fn find_trade(tenants: [Member], prices: [Int], start: Int) -> Ring? {
   spec var distances = ring.only_start(start, tenants.size)
   while on_offer.pop() is some(offer) {
     decreases on_offer.size + is_on_offer.count(is_on => not is_on)
-    invariant lead_to(start, moves, distances) and moves.size == tenants.size
-    invariant every room in 0..is_on_offer.size { is_on_offer[room] == is_linked(distances, room) }
+    invariant are_moves_willing(tenants, prices, start, moves, is_on_offer, distances, overrun)
     invariant every room in on_offer { is_linked(distances, room) }
-    invariant is_on_offer.size == tenants.size and is_on_offer[start]
-    invariant every other in 0..tenants.size {
-      if other != start and is_on_offer[other] {
-        would_move(tenants, prices, other, moves[other], overrun)
-      }
-    }
-
     invariant every tried in 0..tenants.size {
       if is_on_offer[tried] and not on_offer.has(tried) {
         has_no_taker(tenants, prices, start, is_on_offer, tried, overrun)
@@ -304,21 +268,9 @@ fn find_trade(tenants: [Member], prices: [Int], start: Int) -> Ring? {
 
     spec to_try = on_offer.size + is_on_offer.count(is_on => not is_on)
     for room, tenant in tenants {
-      invariant lead_to(start, moves, distances)
-        and moves.size == tenants.size
-        and is_linked(distances, offer)
-      invariant every other in 0..is_on_offer.size {
-        is_on_offer[other] == is_linked(distances, other)
-      }
-
-      invariant every other in on_offer { is_linked(distances, other) }
-      invariant is_on_offer.size == tenants.size and is_on_offer[start]
-      invariant every other in 0..tenants.size {
-        if other != start and is_on_offer[other] {
-          would_move(tenants, prices, other, moves[other], overrun)
-        }
-      }
-
+      invariant are_moves_willing(tenants, prices, start, moves, is_on_offer, distances, overrun)
+      invariant is_linked(distances, offer)
+        and every other in on_offer { is_linked(distances, other) }
       invariant on_offer.size + is_on_offer.count(is_on => not is_on) == to_try
       invariant every tried in 0..tenants.size {
         if is_on_offer[tried] and not on_offer.has(tried) and tried != offer {

@@ -10,8 +10,8 @@ part proofs/pricing
 
 import ./assignment { Assignment }
 import ./market {
-  Cents, Member, everyone_gains, is_alternative, is_envy_free, is_envy_free_to_a_cent, is_favorite,
-  is_as_fair, is_within_limits, are_within, max_cents, max_price,
+  Cents, Member, are_within, everyone_gains, is_alternative, is_envy_free, is_envy_free_to_a_cent,
+  is_favorite, is_as_fair, is_within_limits, max_cents, max_price,
 }
 
 // Returns the rent of each room. If no envy-free rents are within the limits, these go over them by
@@ -169,7 +169,7 @@ fn shifted(rents: [Int], change: Int) -> List<Int> {
   rents.map(rent => rent + change)
 }
 
-// In a large enough group, this wouldn't fit in an Int.
+// In a large enough group, the sum wouldn't fit in an Int.
 fn total_of(rents: [Int]) -> i128 {
   claim never panics
   claim result == rents.sum()

@@ -55,7 +55,7 @@ pub spec fn is_linked(distances: Distances, room: Int) -> Bool {
   0 <= room < distances.of.size and distances.of[room] >= 0
 }
 
-// Each linked room's move is one step nearer to `start`, so following the moves ends there.
+// Each linked room's move is nearer to `start`, so following the moves ends there.
 pub spec fn lead_to(start: Int, moves: [Int], distances: Distances) -> Bool {
   distances.of.size == moves.size and is_linked(distances, start) and every room in 0..moves.size {
     if room != start and is_linked(distances, room) {

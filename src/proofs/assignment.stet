@@ -1,4 +1,5 @@
-// Why an assignment in which no trade is left suits the limits as well as any. Nothing here runs.
+// Why the auction leaves nobody envious, why an assignment in which no trade is left suits the
+// limits as well as any, and why the trading ends. Nothing here runs.
 
 part of assignment
 
@@ -36,6 +37,48 @@ spec fn is_best_offer(
     }
 }
 
+// That holds for the tenant of each of these rooms, once `discount` is taken off their loss.
+spec fn have_best_offers(
+  rooms: [Int],
+  tenants: [Member],
+  prices: [Int],
+  distances: Distances,
+  best_gains: [Int],
+  moves: [Int],
+  losses: [Int],
+  discount: Int,
+) -> Bool {
+  every room in rooms {
+    0 <= room < min(min(tenants.size, best_gains.size), min(moves.size, losses.size))
+      and is_best_offer(
+        tenants[room],
+        prices,
+        distances,
+        best_gains[room],
+        moves[room],
+        losses[room] - discount,
+      )
+  }
+}
+
+// Those who would move like both their rooms best. The others still gain what they did at first.
+// This leaves out the new member, who is last.
+spec fn are_content(
+  tenants: [Member],
+  prices: [Int],
+  distances: Distances,
+  best_gains: [Int],
+  moves: [Int],
+) -> Bool {
+  best_gains.size == moves.size <= tenants.size and every room in 0..moves.size - 1 {
+    if is_linked(distances, room) {
+      is_favorite(tenants[room], moves[room], prices) and is_favorite(tenants[room], room, prices)
+    } else {
+      surplus(tenants[room], room, prices) == best_gains[room]
+    }
+  }
+}
+
 // The tenant of `room` is no further over their limit than the worst case in any rival assignment.
 spec fn is_settled(tenants: [Member], room: Int) -> Bool {
   opaque
@@ -54,6 +97,26 @@ spec fn would_move(tenants: [Member], prices: [Int], room: Int, offer: Int, over
   0 <= room < tenants.size
     and surplus(tenants[room], offer, prices) >= surplus(tenants[room], room, prices)
     and (prices.get(offer) else 0) - tenants[room].limit < overrun
+}
+
+// Each room on offer leads back to `start`, by moves that their tenants would make.
+spec fn are_moves_willing(
+  tenants: [Member],
+  prices: [Int],
+  start: Int,
+  moves: [Int],
+  is_on_offer: [Bool],
+  distances: Distances,
+  overrun: Int,
+) -> Bool {
+  moves.size == is_on_offer.size == tenants.size
+    and lead_to(start, moves, distances)
+    and every room in 0..tenants.size {
+      is_on_offer[room] == is_linked(distances, room)
+        and if room != start and is_on_offer[room] {
+          would_move(tenants, prices, room, moves[room], overrun)
+        }
+    }
 }
 
 // Neither the tenant of `start` nor anyone whose room isn't on offer would go to `offer`.
