@@ -26,7 +26,7 @@
 - A suite can have any number of rooms, and needs exactly one member for each.
 - A bid has to value every room, by its exact name, and no others.
 - The suite's rent, a value or a limit is from 0 to a trillion, in whole cents. The ceiling keeps the
-  solver's numbers inside 64 bits. A room's rent is within a trillion of zero.
+  solver's arithmetic from overflowing. A room's rent is within a trillion of zero.
 - A field that's unknown or repeated is refused, so that a misspelled "limit" isn't ignored.
 - Two rooms, or two members, can't have names that differ only in case or in the spaces around them.
 - Envy ignores limits: a member can envy a room that they couldn't afford.

@@ -73,27 +73,40 @@ fn main() {
 }
 ```
 
-## What's proved, checked and tested
-**Proved** of every plan that `divide` returns:
-- Each member gets one room, and the rents add up to the suite's rent to the cent.
+## What's proved and what's tested
+**Proved** of `divide`, in terms of the members' own bids (src/terms.stet defines the terms):
+- Valid bids always get a plan, and any others are refused. Valid means at least one room, one bid
+  for each room, no two names alike, and a value in every bid for just those rooms. It never panics
+  and always ends, given enough memory and time.
+- Each member gets one room, and no other assignment has a higher total value.
+- The rents add up to the suite's rent to the cent.
 - By their own bid, nobody prefers another room at its rent by more than a cent.
 - The plan says that the limits are met exactly when every rent is within its member's limit.
+- If any rival split meets the limits, the plan meets them, and its worst-off member does at least
+  as well as that split's. If none does, no rival has a smaller worst overrun.
 
-**Proved** of every split that the solver returns (src/solver.stet), where rooms and members are
-numbered. That `divide` passes this same split on is tested.
-- No assignment has a higher total value.
-- If any split meets the limits with no envy at all, this one meets them, and its worst-off member
-  does at least as well as that split's, to the cent.
-- If none does, no split without envy has a smaller worst overrun, in whole cents.
+A rival split has any assignment, and rents in whole cents that leave no envy at all. Its rents may
+add up to more than the suite's, so that it can stand for exact rents that have been rounded up.
 
-**Proved** of every explanation: each worth and limit in it comes from that member's bid, and each
-rent from the shared plan.
+**Proved** of `explain`:
+- Every member of a plan gets an explanation from the bid that the plan was made from. A bid is
+  refused exactly when it has no room in the plan, lacks a value for one of the plan's rooms, or
+  shows more than a cent of envy, or a broken limit that the plan says is met. It never panics.
+- Each worth and limit in it comes from that member's bid, and each rent from the shared plan.
+- Their own room is the one that the plan gives them. Each other room is there once, with the best
+  for them first, and the letter compares their room with that one.
 
-**Checked on every call:** the search for an assignment isn't itself proved. It ends by checking that
-its answer comes with prices at which nobody envies anybody, and panics if not. The proofs about
-total value, envy and fairness build on that check.
+**Proved** of the command: given the files as read, a letter is only written for the member named by
+`--explain`, from their bid and the plan for all the bids.
 
-**Only tested:** that valid bids always get a plan and an explanation, that the order of the bids makes
-no difference, who gets a spare cent, reading the files, and the printed text. Small groups are
-compared with a search of all assignments and rents, and the built program is run on 200 members.
-Those take under a second, but 800 members who all value the rooms alike take over a minute.
+**Kept by the types:** `report` is only given the plan, which has no field for a value or a limit, and
+`explain` only the plan and one bid. Nothing is proved about what the rents themselves give away.
+
+**Checked as they're read:** the range of each amount, and that each name is fit to print. Whether
+two names are alike is up to `unicode.name_key`, which the proofs take as it is.
+
+**Only tested:** the printed text and the figures in it, reading the files, which reason a refusal
+gives, the exit codes, that the order of the bids makes no difference, who gets a spare cent, and
+speed. Small groups are also compared with a search of all assignments and rents, and the built
+program is run on 200 members. Those take about a second, but 800 members who all value the rooms
+alike take over a minute.
