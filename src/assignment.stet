@@ -260,6 +260,8 @@ fn find_trade(tenants: [Member], prices: [Int], start: Int) -> Ring? {
     decreases on_offer.size + is_on_offer.count(is_on => not is_on)
     invariant are_moves_willing(tenants, prices, start, moves, is_on_offer, distances, overrun)
     invariant every room in on_offer { is_linked(distances, room) }
+
+    // Everyone who would take a room that has been tried has had their own room put on offer.
     invariant every tried in 0..tenants.size {
       if is_on_offer[tried] and not on_offer.has(tried) {
         has_no_taker(tenants, prices, start, is_on_offer, tried, overrun)
