@@ -33,6 +33,18 @@ test "a tie is settled for one pair even though another member is more tightly l
   expect names(split.tenants) == "bo ann cy" and split.rents == [700, 300, 0]
 }
 
+test "a member who is over their limit anyway moves aside, so that another's limit is met" {
+  // Cy is over the limit in either of the first two rooms, which have the same rent.
+  members = [
+    member("ann", [480, 480, 420], limit: 400),
+    member("bo", [480, 420, 420]),
+    member("cy", [480, 480, 360], limit: 350),
+  ]
+
+  split = fairest_split(each(assignments(members)), 1260)
+  expect names(split.tenants) == "bo cy ann" and split.rents == [440, 440, 380]
+}
+
 test "the largest amounts never run into the limit of someone who set none" (is_high: [Bool; 9]) {
   members = List.filled_by(
     3,
