@@ -111,6 +111,17 @@ pub fn divide(suite: Suite, bids: [Bid]) -> Plan fails Problem uses nothing {
     }
   }
 
+  // Nobody is over their limit needlessly. If changing rooms at these rents leaves no envy and puts
+  // nobody further over, then it doesn't help anybody who is over.
+  claim if succeeds {
+    every rival: List<Share> {
+      if is_reshuffle(rival, result.shares, suite, bids)
+          and is_no_further_over(rival, result.shares, bids) {
+        is_no_further_over(result.shares, rival, bids)
+      }
+    }
+  }
+
   if suite.rooms.is_empty() { fail :no_rooms }
   if first_repeat(suite.rooms) is some(room) { fail :repeated_room(room) }
   if first_repeat(bids.map(bid => bid.member)) is some(member) { fail :repeated_member(member) }

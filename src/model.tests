@@ -67,6 +67,14 @@ pub fn most_overrun(tenants: [Member], rents: [Int]) -> Int {
   most
 }
 
+// How far each member is over their limit, in the order of their names.
+pub fn overruns(tenants: [Member], rents: [Int]) -> List<Int> {
+  List
+    .filled_by(rents.size, room => room)
+    .sorted_by(room => tenants[room].name[..])
+    .map(room => max(rents[room] - tenants[room].limit, 0))
+}
+
 pub data Outcome { overrun: Int, least_gain: Int }
 
 // Tries every assignment with every list of rents, and returns the best outcome without any envy.

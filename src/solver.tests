@@ -1,7 +1,7 @@
 import ./market { max_cents }
 import ./model {
   Figures, GroupSize, Outcome, assignments, best_outcome, group, least_gain, member, most_envy,
-  most_overrun, names, value_of,
+  most_overrun, names, overruns, value_of,
 }
 
 test "of two who value the rooms alike, the one with a limit gets the cheaper room" {
@@ -127,5 +127,31 @@ fn expect_no_better_split(members: [Member], rent: Cents, spread: Int) {
   if best_outcome(members, rent, spread) is some(best) {
     expect most_overrun(tenants, rents) <= best.overrun
     if best.overrun == 0 { expect least_gain(tenants, rents) >= best.least_gain }
+  }
+}
+
+// At these prices, each member likes some of the rooms equally, so many assignments tie.
+test "in every such group of three, nobody is over their limit needlessly" {
+  set_time_limit(120s)
+  prices = each([6, 6, 0], [6, 0, 0], [12, 6, 0])
+  for likes in 0..512 {
+    for limits in 0..27 {
+      members = List.filled_by(
+        3,
+        at => member(
+          "{at}",
+          List.filled_by(3, room => Cents(prices[room] + ((likes >> (at * 3 + room)) & 1) * 6)),
+          limit: Cents(limits / 3.pow(at) % 3 * 3),
+        ),
+      )
+
+      // A change of rooms that suits one member's limit better has to suit another's worse.
+      Split { tenants, rents } = fairest_split(members, Cents(prices.sum()))
+      ours = overruns(tenants, rents)
+      for rival in assignments(members).filter(rival => most_envy(rival, rents) == 0) {
+        theirs = overruns(rival, rents)
+        expect theirs == ours or any at in 0..3 { theirs[at] > ours[at] }
+      }
+    }
   }
 }

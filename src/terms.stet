@@ -54,6 +54,12 @@ spec fn is_alternative(shares: [Share], suite: Suite, bids: [Bid]) -> Bool {
     and has_envy_at_most(shares, bids, 0)
 }
 
+// An alternative in which each room has the same rent as in `shares`, whoever has it.
+spec fn is_reshuffle(rival: [Share], shares: [Share], suite: Suite, bids: [Bid]) -> Bool {
+  is_alternative(rival, suite, bids)
+    and rival.map(share => share.rent.units) == shares.map(share => share.rent.units)
+}
+
 // By their own bid, nobody prefers another room at its rent by more than `cents`.
 spec fn has_envy_at_most(shares: [Share], bids: [Bid], cents: Int) -> Bool {
   every bid in bids {
@@ -71,6 +77,19 @@ spec fn is_within_limits(shares: [Share], bids: [Bid], overrun: Int) -> Bool {
     every own in shares {
       if own.member == bid.member and bid.limit is some(limit) {
         own.rent.units <= limit.units + overrun
+      }
+    }
+  }
+}
+
+// Anyone who is over their limit in `shares` pays at least as much in `others`.
+spec fn is_no_further_over(shares: [Share], others: [Share], bids: [Bid]) -> Bool {
+  every bid in bids {
+    every own in shares {
+      every other in others {
+        if own.member == other.member == bid.member and bid.limit is some(limit) {
+          own.rent.units <= max(limit.units, other.rent.units)
+        }
       }
     }
   }
