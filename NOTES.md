@@ -30,8 +30,10 @@
 - A field that's unknown or repeated is refused, so that a misspelled "limit" isn't ignored.
 - Two rooms, or two members, can't have names that differ only in case or in the spaces around them.
 - Envy ignores limits: a member can envy a room that they couldn't afford.
-- Among assignments of the same total value, one that best suits the limits is chosen. Any tie that's
-  left depends on the members' names and the order of the rooms, and never on the order of the bids.
+- Among assignments of the same total value, one that best suits the limits is chosen. Rounding
+  aside, nobody is left over their limit where a change of rooms would help them and put nobody else
+  further over. Any tie that's left depends on the members' names and the order of the rooms, and
+  never on the order of the bids.
 - Where exact rents have fractions of a cent, each is rounded up or down. Those who would be over
   their limit are rounded down first, and then those who are worst off.
 - The report doesn't say whose limit wasn't met, or by how much. That member's explanation does.

@@ -84,6 +84,9 @@ fn main() {
 - The plan says that the limits are met exactly when every rent is within its member's limit.
 - If any rival split meets the limits, the plan meets them, and its worst-off member does at least
   as well as that split's. If none does, no rival has a smaller worst overrun.
+- Nobody is over their limit needlessly: no rival split with the same rent for each room helps a
+  member who is over without putting another further over. This says nothing of a plan in which
+  rounding leaves a cent of envy.
 
 A rival split has any assignment, and rents in whole cents that leave no envy at all. Its rents may
 add up to more than the suite's, so that it can stand for exact rents that have been rounded up.

@@ -6,8 +6,8 @@
 part proofs/assignment
 
 import ./market {
-  Member, are_within, is_envy_free, is_favorite, is_square, is_within_limits, max_cents, max_price,
-  surplus, total_value,
+  Member, are_within, has_no_needless_overrun, is_envy_free, is_favorite, is_square,
+  is_within_limits, max_cents, max_price, surplus, total_value,
 }
 import ./ring { Distances, Ring, is_linked, lead_to, move_around }
 import ./welfare { best_surplus }
@@ -190,16 +190,19 @@ pub fn suited_to_limits(assignment: Assignment) -> Assignment {
     }
   }
 
+  claim every rents: List<Int> { has_no_needless_overrun(result.tenants, rents) }
+
   prices = assignment.prices
   var tenants = copy assignment.tenants
 
-  // Each trade lowers the largest overrun among those who take part, so the trading ends.
+  // Each trade lowers one overrun, and raises none as high as that was, so the trading ends.
   while trade_once_each(edit tenants, prices) {
     decreases strain(tenants, prices)
   }
 
   // Like the check after the auction, this is proved never to panic.
   if not is_everyone_content(tenants, prices) { panic("a trade left a member envious") }
+  proof settled_suits_limits(tenants)
   Assignment { tenants, prices }
 }
 
@@ -227,7 +230,7 @@ fn trade_once_each(edit tenants: List<Member>, prices: [Int]) -> Bool {
     if find_trade(tenants, prices, room) is some(trade) {
       spec before = tenants
       move_around(edit tenants, trade)
-      proof trade_eases_strain(before, tenants, prices, room)
+      proof trade_eases_strain(before, tenants, prices, trade)
       has_traded = true
     }
   }
@@ -236,8 +239,8 @@ fn trade_once_each(edit tenants: List<Member>, prices: [Int]) -> Bool {
 }
 
 // Looks for a ring of moves that takes the tenant of `start` to a cheaper room. Everyone in the
-// ring has to like their new room as much as their old one, and end up with a smaller overrun than
-// that tenant has now.
+// ring has to like their new room as much as their old one. Those who would pay more have to end up
+// with a smaller overrun than that tenant has now.
 fn find_trade(tenants: [Member], prices: [Int], start: Int) -> Ring? {
   proved require can_trade(tenants, prices) and 0 <= start < tenants.size
   claim never panics
@@ -245,7 +248,7 @@ fn find_trade(tenants: [Member], prices: [Int], start: Int) -> Ring? {
   claim if result is some(trade) {
     trade.start == start and trade.moves.size == tenants.size and every room, move in trade.moves {
       if is_linked(trade.distances, room) {
-        would_move(tenants, prices, room, move, prices[start] - tenants[start].limit)
+        would_move(tenants, prices, start, room, move, prices[start] - tenants[start].limit)
       }
     }
   } else {
@@ -284,7 +287,8 @@ fn find_trade(tenants: [Member], prices: [Int], start: Int) -> Ring? {
 
       if is_on_offer[room] and room != start { continue }
       if tenant.gain(offer, prices) >= tenant.gain(room, prices)
-          and tenant.overrun(prices[offer]) < overrun {
+          and (tenant.overrun(prices[offer]) < overrun
+            or (room != start and prices[offer] <= prices[room])) {
         moves[room] = offer
         if room == start { return Ring.new(start, moves, proof_only(distances)) }
         spec distances = ring.with_link(distances, room, offer)

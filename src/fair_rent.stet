@@ -164,6 +164,15 @@ pub fn divide(suite: Suite, bids: [Bid]) -> Plan fails Problem uses nothing {
     no_rival_does_better(suite, bids, plan.shares, split.tenants, split.rents, rival)
   }
 
+  prove every rival: List<Share> {
+    if is_reshuffle(rival, plan.shares, suite, bids)
+        and is_no_further_over(rival, plan.shares, bids) {
+      is_no_further_over(plan.shares, rival, bids)
+    }
+  } by {
+    no_reshuffle_relieves(suite, bids, plan.shares, split.tenants, split.rents, rival)
+  }
+
   plan
 }
 

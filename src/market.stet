@@ -112,6 +112,31 @@ pub spec fn is_as_fair(
     }
 }
 
+// The tenant of `start` is over their limit, and would pay less in the rival assignment, where
+// nobody would be further over theirs.
+pub spec fn relieves(rival: [Member], tenants: [Member], rents: [Int], start: Int) -> Bool {
+  rival.size == tenants.size == rents.size
+    and 0 <= start < rents.size
+    and rents[start] > tenants[start].limit
+    and every next, member in rival {
+      every room, tenant in tenants {
+        if member == tenant {
+          rents[next] <= max(tenant.limit, rents[room])
+            and if room == start { rents[next] < rents[room] }
+        }
+      }
+    }
+}
+
+// No change of rooms that's free of envy at these rents would relieve anybody.
+pub spec fn has_no_needless_overrun(tenants: [Member], rents: [Int]) -> Bool {
+  every rival: List<Member>, start: Int {
+    if is_permutation(rival, tenants) and is_envy_free(rival, rents) {
+      not relieves(rival, tenants, rents, start)
+    }
+  }
+}
+
 pub spec fn is_most_valuable(tenants: [Member]) -> Bool {
   every rival: List<Member> {
     if is_permutation(rival, tenants) { total_value(rival) <= total_value(tenants) }

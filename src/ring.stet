@@ -28,27 +28,31 @@ pub fn move_around(edit tenants: List<Member>, ring: Ring) {
   claim is_permutation(tenants, old tenants)
 
   // The start gets a new tenant, and anyone who changes rooms makes their own move.
-  claim has_moved_in(ring, old tenants, tenants[ring.start], ring.start)
-  claim every room, tenant in tenants {
-    tenant == (old tenants)[room] or has_moved_in(ring, old tenants, tenant, room)
-  }
+  claim any origins: List<Int> { are_origins(ring, old tenants, tenants, origins) }
 
+  spec var origins = range_list(0, tenants.size)
   var room = ring.moves[ring.start]
   while room != ring.start {
     decreases ring.distances.of[room]
     invariant is_linked(ring.distances, room) and is_permutation(tenants, old tenants)
-    invariant has_moved_in(ring, old tenants, tenants[ring.start], room)
-    invariant every other, tenant in tenants {
-      other == ring.start
-        or tenant == (old tenants)[other]
-        or (is_linked(ring.distances, other)
-          and ring.distances.of[other] > ring.distances.of[room]
-          and has_moved_in(ring, old tenants, tenant, other))
+    invariant is_permutation(origins, range_list(0, tenants.size)) and origins.size == tenants.size
+    invariant has_move(ring, origins[ring.start], room)
+    invariant every other, origin in origins {
+      0 <= origin < tenants.size
+        and tenants[other] == (old tenants)[origin]
+        and (other == ring.start
+          or origin == other
+          or (is_linked(ring.distances, other)
+            and ring.distances.of[other] > ring.distances.of[room]
+            and has_move(ring, origin, other)))
     }
 
     tenants.swap(ring.start, room)
+    spec origins = origins.swapped(ring.start, room)
     room = ring.moves[room]
   }
+
+  prove are_origins(ring, old tenants, tenants, origins)
 }
 
 pub spec fn is_linked(distances: Distances, room: Int) -> Bool {
@@ -74,9 +78,18 @@ pub spec fn with_link(distances: Distances, room: Int, next: Int) -> Distances {
   Distances { of: distances.of.with_item_at(room, (distances.of.get(next) else 0) + 1) }
 }
 
-// The member was in a linked room whose move is to `room`.
-pub spec fn has_moved_in(ring: Ring, before: [Member], member: Member, room: Int) -> Bool {
-  any from in 0..min(ring.moves.size, before.size) {
-    is_linked(ring.distances, from) and ring.moves[from] == room and before[from] == member
-  }
+spec fn has_move(ring: Ring, from: Int, to: Int) -> Bool {
+  is_linked(ring.distances, from) and ring.moves[from] == to
+}
+
+// `origins` gives the room that each member came from. They made their own move, or else they
+// stayed, which the tenant of the start doesn't.
+pub spec fn are_origins(ring: Ring, before: [Member], after: [Member], origins: [Int]) -> Bool {
+  origins.size == before.size == after.size
+    and is_permutation(origins, range_list(0, before.size))
+    and every room, origin in origins {
+      0 <= origin < before.size
+        and after[room] == before[origin]
+        and ((origin == room and room != ring.start) or has_move(ring, origin, room))
+    }
 }

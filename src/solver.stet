@@ -2,8 +2,8 @@
 
 import ./assignment
 import ./market {
-  Cents, Member, everyone_gains, is_alternative, is_as_fair, is_envy_free_to_a_cent, is_square,
-  max_cents, total_value,
+  Cents, Member, everyone_gains, has_no_needless_overrun, is_alternative, is_as_fair,
+  is_envy_free_to_a_cent, is_square, max_cents, total_value,
 }
 import ./pricing
 import ./welfare
@@ -34,6 +34,10 @@ pub fn fairest_split(members: [Member], rent: Cents) -> Split {
       is_as_fair(result.tenants, result.rents, rival, rival_rents)
     }
   }
+
+  // And no change of rooms at these rents helps someone who is over their limit at no cost to
+  // others.
+  claim has_no_needless_overrun(result.tenants, result.rents)
 
   chosen = assignment.suited_to_limits(assignment.most_valuable(members))
   prove every rival: List<Member> {

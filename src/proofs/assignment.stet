@@ -79,24 +79,65 @@ spec fn are_content(
   }
 }
 
-// The tenant of `room` is no further over their limit than the worst case in any rival assignment.
+// No rival assignment does better for the tenant of `room`, whatever its rents.
 spec fn is_settled(tenants: [Member], room: Int) -> Bool {
   opaque
-  every rival: List<Member>, rents: List<Int>, overrun: Int {
-    if 0 <= room < tenants.size
-        and is_permutation(rival, tenants)
-        and is_envy_free(rival, rents)
-        and is_within_limits(rival, rents, overrun) {
-      (rents.get(room) else 0) <= tenants[room].limit + overrun
+  every rival: List<Member>, rents: List<Int> {
+    if is_permutation(rival, tenants) and is_envy_free(rival, rents) {
+      not does_better_for(rival, tenants, rents, room)
     }
   }
 }
 
-// The tenant of `room` would go to `offer` in a trade that has to beat `overrun`.
-spec fn would_move(tenants: [Member], prices: [Int], room: Int, offer: Int, overrun: Int) -> Bool {
+// The tenant of `start` has a smaller overrun in the rival assignment than they have now. Everyone
+// else has one below that too, or pays no more than they do now.
+spec fn does_better_for(rival: [Member], tenants: [Member], rents: [Int], start: Int) -> Bool {
+  rival.size == tenants.size == rents.size
+    and 0 <= start < rents.size
+    and every next, member in rival {
+      every room, tenant in tenants {
+        if member == tenant {
+          rents[next] - tenant.limit < rents[start] - tenants[start].limit
+            or (room != start and rents[next] <= rents[room])
+        }
+      }
+    }
+}
+
+proof fn settled_suits_limits(tenants: [Member]) {
+  require every room in 0..tenants.size { is_settled(tenants, room) }
+  claim every rival: List<Member>, rents: List<Int>, overrun: Int {
+    if is_permutation(rival, tenants)
+        and is_envy_free(rival, rents)
+        and is_within_limits(rival, rents, overrun) {
+      is_within_limits(tenants, rents, overrun)
+    }
+  }
+
+  claim every rents: List<Int> { has_no_needless_overrun(tenants, rents) }
+
+  prove every rival: List<Member>, rents: List<Int>, room: Int {
+    if is_permutation(rival, tenants) and is_envy_free(rival, rents) and 0 <= room < tenants.size {
+      not does_better_for(rival, tenants, rents, room)
+    }
+  } by {
+    unfold is_settled(tenants, room)
+  }
+}
+
+// The tenant of `room` would go to `offer`, in a trade that has to beat the overrun of `start`.
+spec fn would_move(
+  tenants: [Member],
+  prices: [Int],
+  start: Int,
+  room: Int,
+  offer: Int,
+  overrun: Int,
+) -> Bool {
   0 <= room < tenants.size
     and surplus(tenants[room], offer, prices) >= surplus(tenants[room], room, prices)
-    and (prices.get(offer) else 0) - tenants[room].limit < overrun
+    and ((prices.get(offer) else 0) - tenants[room].limit < overrun
+      or (room != start and (prices.get(offer) else 0) <= (prices.get(room) else 0)))
 }
 
 // Each room on offer leads back to `start`, by moves that their tenants would make.
@@ -114,7 +155,7 @@ spec fn are_moves_willing(
     and every room in 0..tenants.size {
       is_on_offer[room] == is_linked(distances, room)
         and if room != start and is_on_offer[room] {
-          would_move(tenants, prices, room, moves[room], overrun)
+          would_move(tenants, prices, start, room, moves[room], overrun)
         }
     }
 }
@@ -130,26 +171,26 @@ spec fn has_no_taker(
 ) -> Bool {
   every room in 0..is_on_offer.size {
     if room == start or not is_on_offer[room] {
-      not would_move(tenants, prices, room, offer, overrun)
+      not would_move(tenants, prices, start, room, offer, overrun)
     }
   }
 }
 
-// Going from `prices` to `rents` costs the member `rise`, and no room on offer would suit them.
+// The member has a room whose rent is `rise` above its price, and would take no room on offer.
 spec fn is_stuck(
   member: Member,
+  tenants: [Member],
   prices: [Int],
   rents: [Int],
+  start: Int,
   is_on_offer: [Bool],
-  overrun: Int,
   rise: Int,
 ) -> Bool {
-  best_surplus(member, prices) - best_surplus(member, rents) == rise
-    and every offer in 0..is_on_offer.size {
-      not (is_on_offer[offer]
-        and surplus(member, offer, prices) == best_surplus(member, prices)
-        and (prices.get(offer) else 0) - member.limit < overrun)
-    }
+  any room in 0..min(min(tenants.size, is_on_offer.size), min(prices.size, rents.size)) {
+    tenants[room] == member
+      and (room == start or not is_on_offer[room])
+      and rents[room] - prices[room] == rise
+  }
 }
 
 spec fn is_dead_end(
@@ -181,14 +222,12 @@ proof fn dead_end_is_settled(
   require is_dead_end(tenants, prices, start, is_on_offer, overrun)
   claim is_settled(tenants, start)
 
-  prove every rival: List<Member>, rents: List<Int>, allowed: Int {
-    if is_permutation(rival, tenants)
-        and is_envy_free(rival, rents)
-        and is_within_limits(rival, rents, allowed) {
-      (rents.get(start) else 0) <= tenants[start].limit + allowed
+  prove every rival: List<Member>, rents: List<Int> {
+    if is_permutation(rival, tenants) and is_envy_free(rival, rents) {
+      not does_better_for(rival, tenants, rents, start)
     }
   } by {
-    no_rival_does_better(tenants, prices, start, is_on_offer, overrun, rival, rents, allowed)
+    no_rival_does_better(tenants, prices, start, is_on_offer, overrun, rival, rents)
   }
 }
 
@@ -202,34 +241,45 @@ proof fn no_rival_does_better(
   overrun: Int,
   rival: [Member],
   rents: [Int],
-  allowed: Int,
 ) {
   require is_dead_end(tenants, prices, start, is_on_offer, overrun)
-  require is_permutation(rival, tenants),
-    is_envy_free(rival, rents),
-    is_within_limits(rival, rents, allowed)
-  claim (rents.get(start) else 0) <= tenants[start].limit + allowed
+  require is_permutation(rival, tenants), is_envy_free(rival, rents)
+  claim not does_better_for(rival, tenants, rents, start)
 
   welfare.rents_carry_over(tenants, prices, rival, rents)
   rise = rents[start] - prices[start]
-  if rents[start] > tenants[start].limit + allowed {
+  if does_better_for(rival, tenants, rents, start) {
+    // A member likes both their rooms best, at the prices and at the rents, so both rise alike.
+    prove every next, member in rival {
+      every room, tenant in tenants {
+        if member == tenant {
+          surplus(tenant, next, prices) == surplus(tenant, room, prices)
+            and rents[next] - prices[next] == rents[room] - prices[room]
+        }
+      }
+    }
+
     // The rival can't put a stuck member in a room that's on offer, and `start` is one.
     prove every room in 0..tenants.size {
-      if is_stuck(rival[room], prices, rents, is_on_offer, overrun, rise) {
+      if is_stuck(rival[room], tenants, prices, rents, start, is_on_offer, rise) {
         not is_on_offer[room] and rents[room] - prices[room] == rise
       }
     }
 
     prove every room in 0..tenants.size {
       if (room == start or not is_on_offer[room]) and rents[room] - prices[room] == rise {
-        is_stuck(tenants[room], prices, rents, is_on_offer, overrun, rise)
+        is_stuck(tenants[room], tenants, prices, rents, start, is_on_offer, rise)
       }
     }
 
     welfare.same_everywhere(
       rival,
       tenants,
-      member => if is_stuck(member, prices, rents, is_on_offer, overrun, rise) { 1 } else { 0 },
+      member => if is_stuck(member, tenants, prices, rents, start, is_on_offer, rise) {
+        1
+      } else {
+        0
+      },
     )
   }
 }
@@ -268,14 +318,42 @@ proof fn weight_grows(size: Int, low: Int, high: Int) {
   if low < high { weight_grows(size, low, high - 1) }
 }
 
-proof fn trade_eases_strain(before: [Member], after: [Member], prices: [Int], start: Int) {
-  require after.size == before.size == prices.size,
-    0 <= start < before.size,
+proof fn trade_eases_strain(before: [Member], after: [Member], prices: [Int], trade: Ring) {
+  require after.size == before.size == prices.size == trade.moves.size,
     are_within(prices, max_cents)
-  require overrun_at(after, prices, start) < overrun_at(before, prices, start)
-  require every room in 0..after.size {
-    after[room] == before[room]
-      or overrun_at(after, prices, room) < overrun_at(before, prices, start)
+  require every room, move in trade.moves {
+    if is_linked(trade.distances, room) {
+      would_move(before, prices, trade.start, room, move, overrun_at(before, prices, trade.start))
+    }
+  }
+
+  require any origins: List<Int> { ring.are_origins(trade, before, after, origins) }
+  claim strain(after, prices) < strain(before, prices)
+
+  prove every origins: List<Int> {
+    if ring.are_origins(trade, before, after, origins) {
+      strain(after, prices) < strain(before, prices)
+    }
+  } by {
+    moves_ease_strain(before, after, prices, trade.start, origins)
+  }
+}
+
+// The member in each room came from the room that `origins` gives.
+proof fn moves_ease_strain(
+  before: [Member],
+  after: [Member],
+  prices: [Int],
+  start: Int,
+  origins: [Int],
+) {
+  require after.size == before.size == prices.size == origins.size,
+    0 <= start < before.size,
+    are_within(prices, max_cents),
+    is_permutation(origins, range_list(0, before.size))
+  require every room, origin in origins {
+    overrun_at(after, prices, room) < overrun_at(before, prices, start)
+      or (origin != start and overrun_at(after, prices, room) <= overrun_at(before, prices, origin))
   }
 
   claim strain(after, prices) < strain(before, prices)
@@ -285,33 +363,52 @@ proof fn trade_eases_strain(before: [Member], after: [Member], prices: [Int], st
   lighter = weight(size, worst - 1)
   prove every room in 0..size {
     weight(size, overrun_at(after, prices, room))
-      <= lighter + if room == start { 0 } else { weight(size, overrun_at(before, prices, room)) }
+      <= lighter
+        + if origins[room] == start {
+          0
+        } else {
+          weight(size, overrun_at(before, prices, origins[room]))
+        }
   } by {
     if overrun_at(after, prices, room) < worst {
       weight_grows(size, overrun_at(after, prices, room), worst - 1)
+    } else {
+      weight_grows(size, overrun_at(after, prices, room), overrun_at(before, prices, origins[room]))
     }
   }
 
   sum_drops(
-    size,
+    origins,
     start,
     lighter,
     room => weight(size, overrun_at(before, prices, room)),
     room => weight(size, overrun_at(after, prices, room)),
   )
+  permutation_sum(
+    origins,
+    range_list(0, size),
+    room => weight(size, overrun_at(before, prices, room)),
+  )
+  prove origins.has(start)
 }
 
-proof fn sum_drops(count: Int, start: Int, rise: Int, was: fn(Int) -> Int, now: fn(Int) -> Int) {
-  require count >= 0,
-    every at in 0..count {
-      now(at) <= rise + if at == start { 0 } else { was(at) }
+proof fn sum_drops(
+  origins: [Int],
+  start: Int,
+  rise: Int,
+  was: fn(Int) -> Int,
+  now: fn(Int) -> Int,
+) {
+  require was(start) >= 0,
+    every at, origin in origins {
+      now(at) <= rise + if origin == start { 0 } else { was(origin) }
     }
 
-  decreases count
-  claim range_list(0, count).sum(now)
-    <= range_list(0, count).sum(was)
-      + count * rise
-      - if 0 <= start < count { was(start) } else { 0 }
+  decreases origins.size
+  claim range_list(0, origins.size).sum(now)
+    <= origins.sum(was) + origins.size * rise - if origins.has(start) { was(start) } else { 0 }
 
-  if count > 0 { sum_drops(count - 1, start, rise, was, now) }
+  if origins.size > 0 {
+    sum_drops(origins[..origins.size - 1], start, rise, was, now)
+  }
 }

@@ -105,3 +105,51 @@ proof fn no_rival_does_better(
     market.is_as_fair(tenants, rents, rival_tenants, rival_rents)
   }
 }
+
+proof fn no_reshuffle_relieves(
+  suite: Suite,
+  bids: [Bid],
+  shares: [Share],
+  tenants: [Member],
+  rents: [Int],
+  rival: [Share],
+) {
+  require all_stand_for(tenants, bids, suite.rooms),
+    is_same_split(shares, suite.rooms, tenants, rents)
+  require market.has_no_needless_overrun(tenants, rents)
+  require is_reshuffle(rival, shares, suite, bids), is_no_further_over(rival, shares, bids)
+  claim is_no_further_over(shares, rival, bids)
+
+  rival_tenants = tenants_of(rival, tenants)
+  allotment_is_assignment(suite, bids, rival, tenants)
+  prove rival.map(share => share.rent.units) == rents
+  terms_agree(bids, suite.rooms, rival, rival_tenants, rents)
+  names_pick_out(bids, suite.rooms, tenants)
+  names_pick_out(bids, suite.rooms, rival_tenants)
+  prove every next, member in rival_tenants {
+    every room, tenant in tenants {
+      if member == tenant { rents[next] <= max(tenant.limit, rents[room]) }
+    }
+  }
+
+  prove every next, member in rival_tenants {
+    every room, tenant in tenants {
+      if member.name == tenant.name { rents[room] <= max(tenant.limit, rents[next]) }
+    }
+  } by {
+    prove not market.relieves(rival_tenants, tenants, rents, room)
+  }
+}
+
+// A member's name tells them apart from the others, and says which bid is theirs.
+proof fn names_pick_out(bids: [Bid], rooms: [Name], members: [Member]) {
+  require all_stand_for(members, bids, rooms)
+  claim members.all_distinct(member => member.name)
+  claim every member in members {
+    every bid in bids {
+      if member.name == bid.member { stands_for(member, bid, rooms) }
+    }
+  }
+
+  pigeonhole(bids, bid => Text(bid.member), members.map(member => member.name))
+}
