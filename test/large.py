@@ -1,12 +1,12 @@
 #!/usr/bin/env python3
-# Runs the built program on 200 members, and checks the printed report against their bids.
+# Runs the built program on 800 members, and checks the printed report against their bids.
 import json
 import os
 import random
 import subprocess
 from decimal import Decimal
 
-SIZE = 200
+SIZE = 800
 MOST = 10**12
 ROOMS = [f"room{number}" for number in range(SIZE)]
 
