@@ -43,6 +43,13 @@ rng = random.Random(1)
 check(MOST, bids_of(lambda _: rng.randint(0, MOST), [MOST] * SIZE), True)
 check(MOST, bids_of(lambda _: rng.randint(0, MOST), [0] * SIZE), False)
 
-# Every assignment ties, which is the slowest case, and only one of them meets the limits.
-prices = [500 + room for room in range(SIZE)]
-check(sum(prices), bids_of(lambda room: prices[room], rng.sample(prices, SIZE)), True)
+# Ties are the slow case. Here every assignment ties, and few of them meet the limits.
+distinct = [500 + room for room in range(SIZE)]
+in_tiers = [500 + room // 40 * 40 for room in range(SIZE)]
+for prices in [distinct, in_tiers]:
+    for limits in [prices[::-1], rng.sample(prices, SIZE)]:
+        check(sum(prices), bids_of(lambda room: prices[room], limits), True)
+
+# Here each member likes about half of the rooms best, and nobody can afford any.
+too_low = [rng.randint(0, 400) for _ in range(SIZE)]
+check(sum(distinct), bids_of(lambda room: distinct[room] + rng.randint(0, 1), too_low), False)
