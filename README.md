@@ -111,5 +111,4 @@ two names are alike is up to `unicode.name_key`, which the proofs take as it is.
 **Only tested:** the printed text and the figures in it, reading the files, which reason a refusal
 gives, the exit codes, that the order of the bids makes no difference, who gets a spare cent, and
 speed. Small groups are also compared with a search of all assignments and rents, and the built
-program is run on 200 members. Those take about a second, but 800 members who all value the rooms
-alike take over a minute.
+program is run on 800 members, who take a few seconds, with or without ties.

@@ -196,7 +196,7 @@ pub fn suited_to_limits(assignment: Assignment) -> Assignment {
   var tenants = copy assignment.tenants
 
   // Each trade lowers one overrun, and raises none as high as that was, so the trading ends.
-  while trade_once_each(edit tenants, prices) {
+  while trade_worst_first(edit tenants, prices) {
     decreases strain(tenants, prices)
   }
 
@@ -206,8 +206,10 @@ pub fn suited_to_limits(assignment: Assignment) -> Assignment {
   Assignment { tenants, prices }
 }
 
-// Gives the tenant of each room a turn to start a trade. Returns whether anyone moved.
-fn trade_once_each(edit tenants: List<Member>, prices: [Int]) -> Bool {
+// Trades until the tenant of each room has found no trade to start. Returns whether anyone moved.
+// Whoever has the largest overrun goes first, since later trades then seldom give them a new
+// chance.
+fn trade_worst_first(edit tenants: List<Member>, prices: [Int]) -> Bool {
   proved require can_trade(tenants, prices)
   claim never panics
   claim terminates
@@ -219,19 +221,25 @@ fn trade_once_each(edit tenants: List<Member>, prices: [Int]) -> Bool {
   }
 
   var has_traded = false
-  for room in 0..tenants.size {
+  var waiting = List.filled_by(tenants.size, room => room)
+  while waiting.find_max_by(room => tenants[room].overrun(prices[room])) is some(worst) {
+    decreases (strain(tenants, prices), waiting.size)
+    invariant every room in waiting { 0 <= room < tenants.size }
     invariant is_permutation(tenants, old tenants) and can_trade(tenants, prices)
     invariant if has_traded {
       strain(tenants, prices) < strain(old tenants, prices)
     } else {
-      tenants == old tenants and every done in 0..room { is_settled(tenants, done) }
+      tenants == old tenants
+        and every room in 0..tenants.size { waiting.has(room) or is_settled(tenants, room) }
     }
 
-    if find_trade(tenants, prices, room) is some(trade) {
+    if find_trade(tenants, prices, waiting[worst]) is some(trade) {
       spec before = tenants
       move_around(edit tenants, trade)
       proof trade_eases_strain(before, tenants, prices, trade)
       has_traded = true
+    } else {
+      _ = waiting.remove(worst)
     }
   }
 
@@ -240,7 +248,8 @@ fn trade_once_each(edit tenants: List<Member>, prices: [Int]) -> Bool {
 
 // Looks for a ring of moves that takes the tenant of `start` to a cheaper room. Everyone in the
 // ring has to like their new room as much as their old one. Those who would pay more have to end up
-// with a smaller overrun than that tenant has now.
+// with a smaller overrun than that tenant has now. The cheapest room on offer is tried first, which
+// closes the ring soonest.
 fn find_trade(tenants: [Member], prices: [Int], start: Int) -> Ring? {
   proved require can_trade(tenants, prices) and 0 <= start < tenants.size
   claim never panics
@@ -259,7 +268,7 @@ fn find_trade(tenants: [Member], prices: [Int], start: Int) -> Ring? {
   var moves = List.filled(tenants.size, start), on_offer: List<Int> = [start]
   var is_on_offer = List.filled_by(tenants.size, room => room == start)
   spec var distances = ring.only_start(start, tenants.size)
-  while on_offer.pop() is some(offer) {
+  while on_offer.find_min_by(room => prices[room]) is some(cheapest) {
     decreases on_offer.size + is_on_offer.count(is_on => not is_on)
     invariant are_moves_willing(tenants, prices, start, moves, is_on_offer, distances, overrun)
     invariant every room in on_offer { is_linked(distances, room) }
@@ -271,6 +280,7 @@ fn find_trade(tenants: [Member], prices: [Int], start: Int) -> Ring? {
       }
     }
 
+    offer = on_offer.remove(cheapest)
     spec to_try = on_offer.size + is_on_offer.count(is_on => not is_on)
     for room, tenant in tenants {
       invariant are_moves_willing(tenants, prices, start, moves, is_on_offer, distances, overrun)
