@@ -51,6 +51,16 @@ test "it prints the report, or one member's letter" with scenarios {
   })
 }
 
+test "a member gets their letter, however their name was typed" with scenarios {
+  with_tool(() => {
+    // The report shows the first two as Zoë. In the first, the dots are a character of their own.
+    in_bid = each("Zoe\u{308}", "Zoë ", "ZOË")
+    write_file("ann", ann.replace("Ann", in_bid))
+    expect run_command("suite ann bo --explain Zoë").stdout.starts_with("{in_bid}, you have Window")
+    expect run_command("suite ann bo --explain Zoe") == refusal(1, `no bid is from "Zoe"`)
+  })
+}
+
 test "limits that can't be met are an answer, and not an error" with scenarios {
   with_tool(() => {
     write_file("ann", ann.replace("500.50", "100"))
