@@ -28,7 +28,8 @@
 - The suite's rent, a value or a limit is from 0 to a trillion, in whole cents. The ceiling keeps the
   solver's arithmetic from overflowing. A room's rent is within a trillion of zero.
 - A field that's unknown or repeated is refused, so that a misspelled "limit" isn't ignored.
-- Two rooms, or two members, can't have names that differ only in case or in the spaces around them.
+- Two rooms, or two members, can't have names that differ only in case, in the spaces around them or
+  in how an accent is encoded. `--explain` ignores the same differences.
 - Envy ignores limits: a member can envy a room that they couldn't afford.
 - Among assignments of the same total value, one that best suits the limits is chosen. Rounding
   aside, nobody is left over their limit where a change of rooms would help them and put nobody else

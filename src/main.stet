@@ -5,6 +5,7 @@ import cli
 import io
 import json { Json }
 import system
+import unicode { name_key }
 import ./explanation
 import ./fair_rent { Bid, Suite }
 import ./wording
@@ -31,7 +32,10 @@ fn load<T: Json + Owned>(file: cli.File) -> T {
 
 fn answer(suite: Suite, bids: [Bid], explain_to: Text?) -> Text {
   // A letter is only written for the member who was asked for, from the plan for all of the bids.
-  claim before wording.letter(explained) { explain_to == Text(explained.member) }
+  claim before wording.letter(explained) {
+    explain_to is some(asked) and name_key(asked) == name_key(explained.member)
+  }
+
   claim before explanation.explain(plan, bid) {
     bids.has(bid) and fair_rent.divide(suite, bids) returns divided and plan == divided
   }
@@ -41,7 +45,7 @@ fn answer(suite: Suite, bids: [Bid], explain_to: Text?) -> Text {
 
   plan = fair_rent.divide(suite, bids) catch e { fail Failure.bad_input("{e}") }
   member = explain_to else return wording.report(plan)
-  bid = bids.first_where(bid => bid.member == member)
+  bid = bids.first_where(bid => name_key(bid.member) == name_key(member))
     else fail Failure.bad_input("no bid is from \"{member}\"")
   explained = explanation.explain(plan, bid) catch _ { panic("a plan is fair by its own bids") }
   wording.letter(explained)
