@@ -43,6 +43,19 @@ fn answer(suite: Suite, bids: [Bid], explain_to: Text?) -> Text {
   // That member always gets one, so the panic below can't happen.
   claim explanation.explain never failed
 
+  // The answer is that letter if one was asked for, and otherwise the report of the same plan.
+  claim before wording.report(plan) {
+    explain_to is none and fair_rent.divide(suite, bids) returns divided and plan == divided
+  }
+
+  claim if succeeds {
+    if explain_to is none {
+      last wording.report returned text and text == result
+    } else {
+      last wording.letter returned text and text == result
+    }
+  }
+
   plan = fair_rent.divide(suite, bids) catch e { fail Failure.bad_input("{e}") }
   member = explain_to else return wording.report(plan)
   bid = bids.first_where(bid => name_key(bid.member) == name_key(member))
