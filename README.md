@@ -6,7 +6,7 @@ that do the most for the worst-off member within everyone's spending limit. It's
 small command that drives it. NOTES.md has the choices made where the spec is silent.
 
 ## The command
-Build it with `stet build`, which writes tmp/main. It takes one file for the suite:
+Build it with `stet build src/fair-rent/main.stet -o tmp/fair-rent`. It takes one file for the suite:
 
     { "rent": 4200, "rooms": ["Corner", "Garden", "Loft", "Street", "Nook"] }
 
@@ -20,7 +20,7 @@ and one from each member, with what each room is worth to them per month and, if
 
 It prints the report for the whole group:
 
-    $ tmp/main example/suite.json example/bids/*.json
+    $ tmp/fair-rent example/suite.json example/bids/*.json
     Room    Member      Rent
     Corner  Ann     1,087.50
     Garden  Bo        887.50
@@ -34,7 +34,7 @@ It prints the report for the whole group:
 
 or one member's private explanation:
 
-    $ tmp/main example/suite.json example/bids/*.json --explain Eli
+    $ tmp/fair-rent example/suite.json example/bids/*.json --explain Eli
     Eli, you have Nook for 600.00 a month.
 
     Room          Worth to you      Rent  Your gain
@@ -55,12 +55,13 @@ Whoever runs the command can read every bid, so choose someone whom the group tr
 shows no values or limits, though a rent can hint at one, as Eli's does here.
 
 ## The library
-It does no input or output. From a file in src/:
+It does no input or output. Add this folder to your project with `stet add DIR office/fair_rent`, and
+then write:
 
 ```stet
-import ./explanation
-import ./fair_rent { Bid, Suite }
-import ./wording
+import office/fair_rent { Bid, Suite }
+import office/fair_rent/explanation
+import office/fair_rent/wording
 
 fn main() {
   suite = Suite { rent: 1000, rooms: ["Window", "Nook"] }

@@ -1,5 +1,5 @@
 // Suites and bids for the tests of the library's public calls.
-import ./fair_rent { Amount, Bid, Money, Name, Suite }
+import /fair_rent { Amount, Bid, Money, Name, Suite }
 import ./market { Cents, Member, max_cents }
 
 pub fn two_rooms(rent: Amount = 1000) -> Suite { Suite { rent, rooms: ["Window", "Nook"] } }

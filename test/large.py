@@ -1,9 +1,10 @@
 #!/usr/bin/env python3
-# Runs the built program on 800 members, and checks the printed report against their bids.
+# Builds the command, runs it on 800 members, and checks the printed report against their bids.
 import json
 import os
 import random
 import subprocess
+import tempfile
 from decimal import Decimal
 
 SIZE = 800
@@ -17,7 +18,7 @@ def check(rent, bids, are_limits_met):
         with open(name, "w") as file:
             json.dump(contents, file)
 
-    report = subprocess.check_output([os.environ["PROGRAM"], *files], text=True, timeout=60)
+    report = subprocess.check_output(["./fair-rent", *files], text=True, timeout=60)
     rows = [line.split() for line in report.splitlines()[1 : SIZE + 1]]
     rents = {room: Decimal(amount.replace(",", "")) for room, _, amount in rows}
     room_of = {member: room for room, member, _ in rows}
@@ -38,6 +39,10 @@ def bids_of(value, limits):
         for at, limit in enumerate(limits)
     ]
 
+
+folder = tempfile.TemporaryDirectory()
+subprocess.check_call(["stet", "build", "src/fair-rent/main.stet", "-o", f"{folder.name}/fair-rent"])
+os.chdir(folder.name)
 
 rng = random.Random(1)
 check(MOST, bids_of(lambda _: rng.randint(0, MOST), [MOST] * SIZE), True)

@@ -2,7 +2,7 @@
 # Adds the library to a new project, as a user would, and runs README.md's example there.
 set -eu
 
-library=$(cd "$(dirname "$0")/.." && pwd)
+library=$PWD
 folder=$(mktemp -d)
 trap 'rm -rf "$folder"' EXIT
 cd "$folder"

@@ -1,6 +1,12 @@
 #!/bin/sh
-# Tests the output and exit codes of the built program, $PROGRAM. It runs in an empty folder.
+# Builds the command, and tests its output and exit codes in an empty folder.
 set -eu
+
+folder=$(mktemp -d)
+trap 'rm -rf "$folder"' EXIT
+export PROGRAM="$folder/fair-rent"
+stet build src/fair-rent/main.stet -o "$PROGRAM"
+cd "$folder"
 
 # Runs a command, saves what it prints in the files out and err, and checks its exit code.
 expect_exit() {

@@ -1,6 +1,6 @@
 import random
-import ./model { Figures, GroupSize, Small, group, most_envy, most_overrun }
-import ./samples { bid, bid_of, numbered_rooms, two_rooms }
+import ./src/model { Figures, GroupSize, Small, group, most_envy, most_overrun }
+import ./src/samples { bid, bid_of, numbered_rooms, two_rooms }
 
 test "rooms are matched by name, and listed in the suite's order" {
   expect divide(two_rooms(), [bid("Ann", 400, 600), bid("Bo", 700.50, 300)]) == Plan {

@@ -2,13 +2,13 @@
 //
 // Reads a suite and one bid for each member, and prints the group's report or one member's letter.
 import cli
+import fair_rent { Bid, Suite }
 import io
 import json { Json }
 import system
 import unicode { name_key }
-import ./explanation
-import ./fair_rent { Bid, Suite }
-import ./wording
+import fair_rent/explanation
+import fair_rent/wording
 
 // Assigns the rooms of a shared suite, and sets rents that leave nobody envious.
 data Options {

@@ -1,5 +1,5 @@
 import ./fair_rent { Share, divide }
-import ./samples { bid, two_rooms }
+import ./src/samples { bid, two_rooms }
 
 fn sample_plan() -> Plan {
   divide(two_rooms(), [bid("Ann", 700, 300, limit: 600), bid("Bo", 400, 600)])

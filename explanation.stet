@@ -1,6 +1,8 @@
 // Shows one member why their room and rent are fair. It's made from the shared plan and that
 // member's bid, so nobody else's figures can get into it.
 
+pub module
+
 import ./fair_rent { Amount, Bid, Money, Name, Plan, Problem, Rent, Suite, divide, gain_from }
 
 // A room at its rent, as one member sees it.

@@ -1,12 +1,14 @@
 // The library's entry point. `divide` turns a suite and its members' private bids into a plan that
 // all of them may see.
 
-part terms, proofs/fair_rent
+pub module
+
+part src/terms, src/proofs/fair_rent
 
 import json { Json }
 import unicode
-import ./market { Cents, Member, max_cents }
-import ./solver
+import ./src/market { Cents, Member, max_cents }
+import ./src/solver
 
 pub type Money = Decimal(2)
 

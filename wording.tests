@@ -1,10 +1,10 @@
 import json
 import ./fair_rent { Amount, Bid, Suite, divide }
-import ./model { Figures, GroupSize, Small, group }
-import ./samples { bid, bid_of, numbered_rooms, two_rooms }
+import ./src/model { Figures, GroupSize, Small, group }
+import ./src/samples { bid, bid_of, numbered_rooms, two_rooms }
 
-const example_suite: [u8] = embed "../example/suite.json"
-const example_bids = embed "../example/bids/"
+const example_suite: [u8] = embed "example/suite.json"
+const example_bids = embed "example/bids/"
 
 fn letter_to(reader: Bid, other: Bid, rent: Amount = 1000) -> Text {
   letter(explanation.explain(divide(two_rooms(rent), [reader, other]), reader))

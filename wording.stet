@@ -1,5 +1,7 @@
 // Puts a plan and an explanation into words.
 
+pub module
+
 import unicode
 import ./explanation { Choice, Explanation, cents_gained }
 import ./fair_rent { Money, Plan }
