@@ -7,10 +7,21 @@
 2. **Must a member's figures add up to the rent?** The spec doesn't ask for it, so they're taken as
    given. "Worst-off" is the member whose room's worth, less its rent, is lowest. Someone who states
    low figures for every room therefore looks worse off, and is helped as far as envy allows. A group
-   that minds can agree that everyone's figures add up to the rent.
+   that minds can agree that everyone's figures add up to the rent. A low limit pays in the same way,
+   and that agreement doesn't stop it.
 3. **What are the rents when the limits can't be met?** The spec only asks that the report say so.
    The rents stay envy-free, and the largest amount by which anyone is over their limit is as small as
-   it can be. That may put someone over a limit that could have been met on its own.
+   it can be. That may put someone over a limit that could have been met on its own. With a rent of
+   1,000, values of 700 and 300 with a limit of 100, and values of 400 and 600 with a limit of 500, the
+   rents are 400 and 600, so both are over. The alternative is to meet as many limits as possible.
+4. **May the rents give away a member's figures?** Helping the worst-off often leaves several members
+   with the same gain, so one of them can add their own gain to another's rent and get that member's
+   value for their room. In example/, that gives Ann the exact figures of Bo, Cy and Dee, and Eli's rent
+   is Eli's limit. The spec's rule fixes the rents, so the alternative is to give up some of that rule.
+5. **Should names that only look alike be refused?** "Bo" with and without a zero-width space count as
+   two members, and a name of only invisible characters is accepted. Some scripts need such characters,
+   so they're allowed. In the other direction, a bid's "Café" is refused if the suite encodes the
+   accent differently. The alternative is to compare all names by how they look.
 
 ## Rules that must always hold
 1. Each of us gets one room, and no other assignment has a higher total value.
@@ -19,7 +30,7 @@
 4. No envy-free rents within our limits would leave the worst-off of us better off, rounding aside.
 5. I'm only asked for more than my limit if no envy-free rents meet all the limits, and then the
    report says so.
-6. My explanation uses only my own figures and the shared report, and that report shows nobody's
+6. My explanation uses only my own figures and the shared report, and that report lists nobody's
    figures.
 
 ## Other rules

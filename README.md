@@ -52,7 +52,8 @@ If the limits can't all be met without envy, the report says so, and the exit co
 for a mistake in the input, 2 for a bad command line or an unreadable file, and 3 for lost output.
 
 Whoever runs the command can read every bid, so choose someone whom the group trusts. The report
-shows no values or limits, though a rent can hint at one, as Eli's does here.
+lists no values or limits, but the rents can give some away. Here Eli's rent is Eli's limit. The other
+four all gain the same amount, so each could work out what the others' rooms are worth to them.
 
 ## The library
 It does no input or output. Add this folder to your project with `stet add DIR office/fair_rent`, and
@@ -100,16 +101,18 @@ add up to more than the suite's, so that it can stand for exact rents that have 
 - Their own room is the one that the plan gives them. Each other room is there once, with the best
   for them first, and the letter compares their room with that one.
 
-**Proved** of the command: given the files as read, a letter is only written for the member named by
-`--explain`, from their bid and the plan for all the bids.
+**Proved** of the command: given the files as read, any answer is the report of the plan for all the
+bids, or with `--explain`, the letter for the member named, from their bid and that plan.
 
 **Kept by the types:** `report` is only given the plan, which has no field for a value or a limit, and
 `explain` only the plan and one bid. Nothing is proved about what the rents themselves give away.
+A `Plan` that you build yourself isn't checked, and `report` takes it to be fair.
 
 **Checked as they're read:** the range of each amount, and that each name is fit to print. Whether
 two names are alike is up to `unicode.name_key`, which the proofs take as it is.
 
-**Only tested:** the printed text and the figures in it, reading the files, which reason a refusal
-gives, the exit codes, that the order of the bids makes no difference, who gets a spare cent, and
-speed. Small groups are also compared with a search of all assignments and rents, and the built
-program is run on 800 members, who take a few seconds, with or without ties.
+**Only tested:** the printed text and the figures in it, reading the files, that the command finds the
+member named, which reason a refusal gives, the exit codes, that the order of the bids makes no
+difference, who gets a spare cent, and speed. Small groups are also compared with a search of all
+assignments and rents. The built command is run on 800 members, who take a few seconds, with or
+without ties, and the library example above is run in a new project.
