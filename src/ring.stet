@@ -51,8 +51,6 @@ pub fn move_around(edit tenants: List<Member>, ring: Ring) {
     spec origins = origins.swapped(ring.start, room)
     room = ring.moves[room]
   }
-
-  prove are_origins(ring, old tenants, tenants, origins)
 }
 
 pub spec fn is_linked(distances: Distances, room: Int) -> Bool {

@@ -115,14 +115,6 @@ proof fn settled_suits_limits(tenants: [Member]) {
   }
 
   claim every rents: List<Int> { has_no_needless_overrun(tenants, rents) }
-
-  prove every rival: List<Member>, rents: List<Int>, room: Int {
-    if is_permutation(rival, tenants) and is_envy_free(rival, rents) and 0 <= room < tenants.size {
-      not does_better_for(rival, tenants, rents, room)
-    }
-  } by {
-    unfold is_settled(tenants, room)
-  }
 }
 
 // The tenant of `room` would go to `offer`, in a trade that has to beat the overrun of `start`.
@@ -266,12 +258,6 @@ proof fn no_rival_does_better(
       }
     }
 
-    prove every room in 0..tenants.size {
-      if (room == start or not is_on_offer[room]) and rents[room] - prices[room] == rise {
-        is_stuck(tenants[room], tenants, prices, rents, start, is_on_offer, rise)
-      }
-    }
-
     welfare.same_everywhere(
       rival,
       tenants,
@@ -383,11 +369,6 @@ proof fn moves_ease_strain(
     lighter,
     room => weight(size, overrun_at(before, prices, room)),
     room => weight(size, overrun_at(after, prices, room)),
-  )
-  permutation_sum(
-    origins,
-    range_list(0, size),
-    room => weight(size, overrun_at(before, prices, room)),
   )
   prove origins.has(start)
 }

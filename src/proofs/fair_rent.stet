@@ -122,7 +122,6 @@ proof fn no_reshuffle_relieves(
 
   rival_tenants = tenants_of(rival, tenants)
   allotment_is_assignment(suite, bids, rival, tenants)
-  prove rival.map(share => share.rent.units) == rents
   terms_agree(bids, suite.rooms, rival, rival_tenants, rents)
   names_pick_out(bids, suite.rooms, tenants)
   names_pick_out(bids, suite.rooms, rival_tenants)
@@ -130,14 +129,6 @@ proof fn no_reshuffle_relieves(
     every room, tenant in tenants {
       if member == tenant { rents[next] <= max(tenant.limit, rents[room]) }
     }
-  }
-
-  prove every next, member in rival_tenants {
-    every room, tenant in tenants {
-      if member.name == tenant.name { rents[room] <= max(tenant.limit, rents[next]) }
-    }
-  } by {
-    prove not market.relieves(rival_tenants, tenants, rents, room)
   }
 }
 
